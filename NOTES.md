@@ -1,0 +1,23 @@
+# Notes
+
+## Open questions
+SPEC.md is a short brief. These are the guesses that its owner is likeliest to want changed.
+
+- **Who wins when two people drag the same card?** The first to arrive, if the moves say which
+  revision their senders saw. The second is refused, and told where the card is. A move that doesn't
+  say is never refused for being late.
+- **What does "finished" mean?** A card is finished while it's in its board's last column.
+- **May a finished card be reopened?** Yes, unless a finished card is blocked by it. That one has to
+  be reopened first.
+- **May a limit be set below what a column holds?** No, so a column is never over its limit.
+- **Who may use a board?** Anyone who can reach the port. The brief mentions no accounts.
+
+## Rules that always hold
+1. Every card is in exactly one column. Dragging one never loses, copies or reorders another.
+2. No column has more cards than its limit, however many people drag at once.
+3. No card is finished while a card that blocks it is unfinished.
+4. My view is the full board with the other cards removed.
+5. My card lands between the cards that I dropped it between, if they're still in that column and in
+   that order.
+6. A refused move changes nothing, and tells me where the card really is.
+7. A change that was confirmed, or shown to anyone, survives a crash.
