@@ -1,0 +1,64 @@
+// These tests run the real main on a simulated network, disk and clock.
+import server/scenarios { checkpoint, power_loss, send_sigterm, start, wait, write_bytes }
+
+with scenarios
+
+fn with_server(scenario: fn()) {
+  scenarios.run(main, settings: ["--listen", "127.0.0.1:8090"], scenario)
+}
+
+// Sends a line on the named connection, which stays open, and returns the lines that come back.
+fn send(connection: Str, request: Str) -> List<Text> { exchange(connection, "{request}\n") }
+
+// Returns the lines that have been pushed to the named connection.
+fn receive(connection: Str) -> List<Text> { exchange(connection, "") }
+
+fn exchange(connection: Str, text: Str) -> List<Text> {
+  write_bytes(connection, text, 5s).bytes().utf8_lossy().lines().map(line => Text(line))
+}
+
+test "a board is created once, and survives a power failure" {
+  with_server(() => {
+    expect send("ann", "CREATE team todo doing:2 done") == ["OK"]
+    power_loss()
+    start([])
+    expect send("bob", "CREATE team open shut") == ["ERR exists"]
+  })
+}
+
+test "a board needs 2 to 32 columns, each with its own name" {
+  with_server(() => {
+    for columns in ["done", "todo todo", "Todo done", "todo:-1 done", "todo: done", "todo  done"] {
+      expect send("ann", "CREATE team {columns}") == ["ERR bad"]
+    }
+
+    columns = List.filled_by(32, i => "c{i}").join(" ")
+    expect send("ann", "CREATE team {columns} done") == ["ERR quota"]
+    expect send("ann", "CREATE team {columns}") == ["OK"]
+  })
+}
+
+test "a line that isn't a command closes the connection, and the lines after it aren't run" {
+  with_server(() => {
+    reply = write_bytes("stranger", "HELLO\nCREATE team todo done\n", 1s)
+    expect reply.bytes() == "ERR unknown\n"
+    expect reply.is_closed()
+    expect send("ann", "CREATE team todo done") == ["OK"]
+  })
+}
+
+test "a client is told why the server hangs up" {
+  with_server(() => {
+    expect send("long", "CREATE {"x".repeat(5_000)}") == ["BYE too_long"]
+
+    expect send("quiet", "CREATE a todo done") == ["OK"]
+    wait(11m)
+    expect receive("quiet") == ["BYE idle"]
+
+    expect send("ann", "CREATE b todo done") == ["OK"]
+    since = checkpoint()
+    send_sigterm()
+    expect since.exit_codes() == [0]
+    expect receive("ann") == ["BYE stopping"]
+  })
+}
