@@ -1,14 +1,33 @@
 // One board, and the rules for changing it. Other modules can't write its fields.
 import server/store
+import ./card { Card, CardId, Cards, has_unique_ids }
 import ./refusal { Refusal }
-import ./words { Name }
+import ./words { Name, Title }
 
 const max_columns = 32
+const max_cards = 2_000
+const max_labels = 8
 
 pub data Column { name: Name, limit: Size? }
 
-pub type Board { pub readonly columns: List<Column> }
+pub type Board {
+  pub readonly columns: List<Column>,
+  pub readonly cards: Cards = [],
+  pub readonly revision: Int = 0,  // How many times it has been changed.
+  cards_added: Int = 0,
+}
   claim 2 <= @columns.size <= max_columns
+  claim @cards.size <= max_cards
+  claim every card in @cards { Int(card.id) <= @cards_added }
+
+  // **One column.** Every card is in exactly one column.
+  claim has_unique_ids(@cards) and every card in @cards { card.column < @columns.size }
+
+  // **Limits.** No column has more cards than its limit.
+  // allow(slow-guard): a board has at most `max_columns` columns and `max_cards` cards
+  claim every index, column in @columns {
+    if column.limit is some(limit) { @cards.count(card => card.column == index) <= limit }
+  }
 
 pub Board is store.Row
 
@@ -18,4 +37,48 @@ pub fn Board.new(take columns: List<Column>) -> Board {
   names = Set.of(columns.map(column => column.name))
   if columns.size < 2 or names.size != columns.size { fail Refusal.bad }
   Board { columns }
+}
+
+// ## Finding things
+
+// Where a card is on the full board. The top of a column is position 0.
+pub data Location { card: CardId, column: Name, position: Size, revision: Int }
+
+pub fn Board.locate(self, id: CardId) -> Location {
+  at = @index_of(id)
+  column = @cards[at].column
+  Location {
+    card: id,
+    column: @columns[column].name,
+    position: @cards[..at].count(card => card.column == column),
+    revision: @revision,
+  }
+}
+
+fn Board.index_of(self, id: CardId) -> Size {
+  @cards.find_where(card => card.id == id) else fail Refusal.no_card
+}
+
+fn Board.column_named(self, name: Name) -> Size {
+  @columns.find_where(column => column.name == name) else fail Refusal.no_column
+}
+
+fn Board.is_full(self, column: Size) -> Bool {
+  @columns[column].limit is some(limit) and @cards.count(card => card.column == column) >= limit
+}
+
+// ## Cards
+
+// Adds a card at the bottom of a column.
+pub fn Board.add(edit self, column_name: Name, title: Title, labels: [Name]) -> CardId {
+  column = @column_named(column_name)
+  distinct_labels = Set.of(labels).keys()
+  if @cards.size >= max_cards or distinct_labels.size > max_labels { fail Refusal.quota }
+  if @is_full(column) { fail Refusal.full }
+
+  @revision += 1
+  @cards_added += 1
+  id = CardId(@cards_added)
+  @cards.push(Frozen.of(Card { id, column, title, labels: distinct_labels }))
+  id
 }

@@ -19,7 +19,7 @@ fn exchange(connection: Str, text: Str) -> List<Text> {
 
 test "a board is created once, and survives a power failure" {
   with_server(() => {
-    expect send("ann", "CREATE team todo doing:2 done") == ["OK"]
+    expect send("ann", "CREATE team todo doing:2 done") == ["OK revision=0"]
     power_loss()
     start([])
     expect send("bob", "CREATE team open shut") == ["ERR exists"]
@@ -34,7 +34,7 @@ test "a board needs 2 to 32 columns, each with its own name" {
 
     columns = List.filled_by(32, i => "c{i}").join(" ")
     expect send("ann", "CREATE team {columns} done") == ["ERR quota"]
-    expect send("ann", "CREATE team {columns}") == ["OK"]
+    expect send("ann", "CREATE team {columns}") == ["OK revision=0"]
   })
 }
 
@@ -43,7 +43,7 @@ test "a line that isn't a command closes the connection, and the lines after it 
     reply = write_bytes("stranger", "HELLO\nCREATE team todo done\n", 1s)
     expect reply.bytes() == "ERR unknown\n"
     expect reply.is_closed()
-    expect send("ann", "CREATE team todo done") == ["OK"]
+    expect send("ann", "CREATE team todo done") == ["OK revision=0"]
   })
 }
 
@@ -51,11 +51,11 @@ test "a client is told why the server hangs up" {
   with_server(() => {
     expect send("long", "CREATE {"x".repeat(5_000)}") == ["BYE too_long"]
 
-    expect send("quiet", "CREATE a todo done") == ["OK"]
+    expect send("quiet", "CREATE a todo done") == ["OK revision=0"]
     wait(11m)
     expect receive("quiet") == ["BYE idle"]
 
-    expect send("ann", "CREATE b todo done") == ["OK"]
+    expect send("ann", "CREATE b todo done") == ["OK revision=0"]
     since = checkpoint()
     send_sigterm()
     expect since.exit_codes() == [0]

@@ -1,26 +1,31 @@
 // Parses a line into a request. README.md lists the commands.
 import ./board { Column }
 import ./refusal { Refusal }
-import ./words { Name }
+import ./words { Name, Title }
 
-pub type Request = create(board: Name, columns: List<Column>)
+pub type Request = change(board: Name, command: Command)
+
+pub type Command =
+  | create(columns: List<Column>)
+  | add(column: Name, labels: List<Name>, title: Title)
 
 pub fn parse(line: [u8]) -> Request {
-  (verb, rest) = line.cut(' ')
-  match verb.utf8_lossy() {
-    "CREATE" => parse_create(arguments(rest))
-    else => fail Refusal.unknown
+  (verb, _) = line.cut(' ')
+  if verb.utf8_lossy() is not "CREATE" | "ADD" { fail Refusal.unknown }
+
+  words = (line.utf8() else fail Refusal.bad).split(' ').list()
+  [verb_text, board, ..] = words else fail Refusal.bad
+  :change(parse_name(board), parse_command(verb_text, words[2..]))
+}
+
+// `words` are those after the board's name.
+fn parse_command(verb: Str, words: [Str]) -> Command {
+  match (verb, words) {
+    ("CREATE", _) => :create(words.map(word => parse_column(word)))
+    ("ADD", [column, labels, ..]) =>
+      :add(parse_name(column), parse_labels(labels), parse_title(words[2..]))
+    else => fail Refusal.bad
   }
-}
-
-fn arguments(rest: [u8]?) -> List<Str> {
-  text = (rest else fail Refusal.bad).utf8() else fail Refusal.bad
-  text.split(' ').list()
-}
-
-fn parse_create(words: [Str]) -> Request {
-  [board, ..] = words else fail Refusal.bad
-  :create(parse_name(board), words[1..].map(word => parse_column(word)))
 }
 
 // Reads "doing:3", or "todo" for a column with no limit.
@@ -32,8 +37,15 @@ fn parse_column(word: Str) -> Column {
   }
 }
 
+// Reads "bug,ui", or "-" for none.
+fn parse_labels(word: Str) -> List<Name> {
+  if word == "-" { [] } else { word.split(',').map(label => parse_name(label)) }
+}
+
 fn parse_number(word: Str) -> Size {
   Size.of(word.parse_digits(10) else fail Refusal.bad) else fail Refusal.bad
 }
 
 fn parse_name(word: Str) -> Name { Name.of(word) else fail Refusal.bad }
+
+fn parse_title(words: [Str]) -> Title { Title.of(words.join(" ")) else fail Refusal.bad }

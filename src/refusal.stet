@@ -1,6 +1,10 @@
 // Why a request was refused. The client gets "ERR" and the case's name.
 pub type Refusal =
-  | unknown  // There's no such command.
-  | bad      // An argument is missing, extra or malformed.
-  | exists   // A board already has that name.
-  | quota    // The server or the board has no room for more.
+  | unknown    // There's no such command.
+  | bad        // An argument is missing, extra or malformed.
+  | exists     // A board already has that name.
+  | no_board   // There's no such board.
+  | no_column  // The board has no such column.
+  | no_card    // The board has no such card.
+  | full       // The column is at its limit.
+  | quota      // The server or the board has no room for more.

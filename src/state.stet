@@ -18,6 +18,13 @@ pub State is saved_state.Stored {
   fn rules(_before: State, _after: State, edit _tx: saved_state.Tx) {}
 }
 
+pub fn State.new() -> State { State {} }
+
+pub fn State.board_to_edit(edit self, name: Name) -> edit Board fails Refusal {
+  edit board = @boards.get_to_edit(name) else fail Refusal.no_board
+  board
+}
+
 pub fn State.add_board(edit self, name: Name, take board: Board) {
   if @boards.has(name) { fail Refusal.exists }
   if @boards.size() >= max_boards { fail Refusal.quota }

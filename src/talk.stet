@@ -3,9 +3,10 @@ import error
 import net
 import server/listener
 import server/rules
-import ./board { Board }
+import ./commands
 import ./protocol
 import ./refusal { Refusal }
+import ./replies
 import ./state { database }
 
 const max_line_size = 4_096
@@ -24,7 +25,7 @@ pub fn handle_connection(edit connection: listener.Connection) {
       match e {
         // The client may be speaking another protocol, so its later lines mustn't run as commands.
         Refusal(:unknown) => return connection.send("ERR unknown\n")
-        Refusal(reason) => "ERR {reason.name}"
+        Refusal(reason) => replies.refused(reason)
         error.Error(failure) => {
           Log.line("can't save a change: {failure}")
           if failure.had_no_effect() { "ERR unsaved" } else { "ERR unsure" }
@@ -38,10 +39,8 @@ pub fn handle_connection(edit connection: listener.Connection) {
 
 fn respond(line: [u8]) -> Text {
   match protocol.parse(line) {
-    :create(name, columns) => {
-      database.change(rules.no_caller(), (state, _) => state.add_board(name, Board(columns)))
-      "OK"
-    }
+    :change(board, command) =>
+      database.change(rules.no_caller(), (state, _) => commands.run(edit state, board, command))
   }
 }
 

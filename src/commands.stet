@@ -1,0 +1,22 @@
+// Carries out the commands that change a board. Nothing here waits. Each edits a draft of the
+// State, which is discarded if the command is refused.
+import ./board { Board }
+import ./protocol { Command }
+import ./replies
+import ./state { State }
+import ./words { Name }
+
+// Returns the reply.
+pub fn run(edit state: State, name: Name, command: Command) -> Text {
+  match command {
+    :create(columns) => {
+      state.add_board(name, Board(columns))
+      replies.changed(0)
+    }
+    :add(column, labels, title) => {
+      edit board = state.board_to_edit(name)
+      id = board.add(column, title, labels)
+      replies.placed(board.locate(id))
+    }
+  }
+}
