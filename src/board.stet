@@ -1,6 +1,7 @@
 // One board, and the rules for changing it. Other modules can't write its fields.
 import server/store
-import ./card { Card, CardId, Cards, has_unique_ids }
+import ./card { Card, CardId, Cards, all_but, has_unique_ids, is_above }
+import ./placement { Gap }
 import ./refusal { Refusal }
 import ./words { Name, Title }
 
@@ -21,6 +22,7 @@ pub type Board {
   claim every card in @cards { Int(card.id) <= @cards_added }
 
   // **One column.** Every card is in exactly one column.
+  // allow(slow-guard): a board has at most `max_cards` cards
   claim has_unique_ids(@cards) and every card in @cards { card.column < @columns.size }
 
   // **Limits.** No column has more cards than its limit.
@@ -81,4 +83,41 @@ pub fn Board.add(edit self, column_name: Name, title: Title, labels: [Name]) -> 
   id = CardId(@cards_added)
   @cards.push(Frozen.of(Card { id, column, title, labels: distinct_labels }))
   id
+}
+
+// ## Moves
+
+pub fn Board.move(edit self, id: CardId, column_name: Name, gap: Gap) {
+  claim if fails { identical(self, old self) }
+
+  // No other card is lost, copied, changed or reordered.
+  claim all_but(@cards, id) == all_but(old @cards, id)
+
+  // The card is in the column that was asked for.
+  claim if succeeds {
+    any card in @cards { card.id == id and @columns[card.column].name == column_name }
+  }
+
+  // **Neighbors.** It lands between its neighbors, if they're still in that column and in order.
+  claim if succeeds {
+    spec target = @column_named(column_name)
+    if is_above(old @cards, target, gap.after, gap.before)
+        and gap.after != id
+        and gap.before != id {
+      is_above(@cards, target, gap.after, id) and is_above(@cards, target, id, gap.before)
+    }
+  }
+
+  from = @index_of(id)
+  column = @column_named(column_name)
+  if column != @cards[from].column and @is_full(column) { fail Refusal.full }
+
+  @revision += 1
+  proof card.all_but_skips(@cards, from)
+  proof card.removal_keeps_order(@cards, from, column, gap.after, gap.before)
+  moved = Card { ..@cards.remove(from).value, column }
+  spec others = @cards
+  to = placement.drop_card(edit @cards, moved, gap)
+  proof card.all_but_skips(@cards, to)
+  prove @cards[..to] + @cards[to + 1..] == others
 }

@@ -15,8 +15,61 @@ pub data Card {
 // is shared by all the versions of the board that have it.
 pub type Cards = List<Frozen<Card>>
 
-pub fn has_unique_ids(cards: [Frozen<Card>]) -> Bool {
+pub spec fn has_unique_ids(cards: [Frozen<Card>]) -> Bool {
   every i in 0..cards.size {
     every j in 0..i { cards[i].id != cards[j].id }
+  }
+}
+
+// Whether both cards are in this column, with `upper` anywhere above `lower`.
+pub spec fn is_above(cards: [Frozen<Card>], column: Int, upper: CardId?, lower: CardId?) -> Bool {
+  any j in 0..cards.size {
+    any i in 0..j {
+      is_at(cards, i, column, upper) and is_at(cards, j, column, lower)
+    }
+  }
+}
+
+pub spec fn is_at(cards: [Frozen<Card>], at: Int, column: Int, id: CardId?) -> Bool {
+  0 <= at < cards.size and cards[at].id == id and cards[at].column == column
+}
+
+pub spec fn all_but(cards: [Frozen<Card>], id: CardId) -> [Frozen<Card>] {
+  cards.filter(card => card.id != id)
+}
+
+pub proof fn all_but_skips(cards: [Frozen<Card>], at: Int) {
+  require 0 <= at < cards.size
+  claim all_but(cards, cards[at].id) == all_but(cards[..at] + cards[at + 1..], cards[at].id)
+
+  spec id = cards[at].id
+  prove cards == cards[..at] + [cards[at]] + cards[at + 1..]
+  filter_join(cards[..at] + [cards[at]], cards[at + 1..], card => card.id != id)
+  filter_join(cards[..at], [cards[at]], card => card.id != id)
+  filter_join(cards[..at], cards[at + 1..], card => card.id != id)
+}
+
+pub proof fn removal_keeps_order(
+  cards: [Frozen<Card>],
+  at: Int,
+  column: Int,
+  upper: CardId?,
+  lower: CardId?,
+) {
+  require 0 <= at < cards.size
+
+  spec others = cards[..at] + cards[at + 1..]
+  claim if has_unique_ids(cards) {
+    has_unique_ids(others) and every card in others { card.id != cards[at].id }
+  }
+
+  claim if is_above(cards, column, upper, lower)
+      and upper != cards[at].id
+      and lower != cards[at].id {
+    is_above(others, column, upper, lower)
+  }
+
+  prove every i in 0..cards.size {
+    i == at or cards[i] == others[if i < at { i } else { i - 1 }]
   }
 }

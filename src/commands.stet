@@ -2,7 +2,7 @@
 // State, which is discarded if the command is refused.
 import ./board { Board }
 import ./protocol { Command }
-import ./replies
+import ./replies { RefusedMove }
 import ./state { State }
 import ./words { Name }
 
@@ -16,6 +16,14 @@ pub fn run(edit state: State, name: Name, command: Command) -> Text {
     :add(column, labels, title) => {
       edit board = state.board_to_edit(name)
       id = board.add(column, title, labels)
+      replies.placed(board.locate(id))
+    }
+    :move(id, column, gap) => {
+      edit board = state.board_to_edit(name)
+      board.move(id, column, gap) catch reason {
+        fail RefusedMove { reason, location: board.locate(id) }
+      }
+
       replies.placed(board.locate(id))
     }
   }

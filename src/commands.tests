@@ -1,5 +1,5 @@
 import ./board { Column }
-import ./helpers { send, state_after }
+import ./helpers { layout, send, state_after }
 import ./refusal { Refusal }
 
 test "a new card goes to the bottom of its column, if there's room" {
@@ -31,4 +31,66 @@ test "a board holds 2,000 cards" {
   var board = Board([Column { name: "todo", limit: none }, Column { name: "done", limit: none }])
   for _ in 0..2_000 { _ = board.add("todo", "Plan", []) }
   expect board.add("done", "Plan", []) fails Refusal.quota
+}
+
+// ## Moves
+
+// Its layout is "1 2 3 4 | 5 6 |", at revision 6, and the middle column is full.
+fn morning_board() -> State {
+  var state = state_after(["CREATE t todo doing:2 done"])
+  for column in ["todo", "todo", "todo", "todo", "doing", "doing"] {
+    _ = send(edit state, "ADD t {column} - Task")
+  }
+
+  state
+}
+
+fn layout_after(lines: [Str]) -> Text {
+  var state = morning_board()
+  for line in lines { expect send(edit state, line).starts_with("OK") }
+  layout(state)
+}
+
+test "a card lands between its neighbors" {
+  expect layout_after(["MOVE t 5 todo after=2 before=3"]) == "1 2 5 3 4 | 6 |"
+  expect layout_after(["MOVE t 1 todo before=4 after=3"]) == "2 3 1 4 | 5 6 |"
+  expect layout_after(["MOVE t 4 todo before=1"]) == "4 1 2 3 | 5 6 |"
+  expect layout_after(["MOVE t 1 todo after=4"]) == "2 3 4 1 | 5 6 |"
+  expect layout_after(["MOVE t 6 todo"]) == "1 2 3 4 6 | 5 |"
+  expect layout_after(["MOVE t 6 done"]) == "1 2 3 4 | 5 | 6"
+}
+
+test "with hidden cards in the gap, it lands right below the upper neighbor" {
+  expect layout_after(["MOVE t 5 todo after=1 before=4"]) == "1 5 2 3 4 | 6 |"
+}
+
+test "a neighbor that isn't in the column is ignored" {
+  expect layout_after(["MOVE t 1 todo after=5 before=4"]) == "2 3 1 4 | 5 6 |"
+  expect layout_after(["MOVE t 4 todo after=1 before=99"]) == "1 4 2 3 | 5 6 |"
+  expect layout_after(["MOVE t 1 todo after=1 before=3"]) == "2 1 3 4 | 5 6 |"
+}
+
+test "with no neighbor left, a card that was dropped at the top goes there, and others go last" {
+  expect layout_after(["MOVE t 3 todo before=5"]) == "3 1 2 4 | 5 6 |"
+  expect layout_after(["MOVE t 3 todo after=5"]) == "1 2 4 3 | 5 6 |"
+  expect layout_after(["MOVE t 3 todo after=5 before=6"]) == "1 2 4 3 | 5 6 |"
+}
+
+test "a full column can be reordered, but takes no more cards until one leaves" {
+  var state = morning_board()
+  expect send(edit state, "MOVE t 3 doing") == "ERR full card=3 column=todo position=2 revision=6"
+  expect send(edit state, "MOVE t 6 doing before=5")
+    == "OK card=6 column=doing position=0 revision=7"
+  expect send(edit state, "MOVE t 6 done") == "OK card=6 column=done position=0 revision=8"
+  expect send(edit state, "MOVE t 3 doing") == "OK card=3 column=doing position=1 revision=9"
+}
+
+test "a move that makes no sense is told why" {
+  var state = morning_board()
+  expect send(edit state, "MOVE t 6 later")
+    == "ERR no_column card=6 column=doing position=1 revision=6"
+  expect send(edit state, "MOVE t 7 todo") == "ERR no_card"
+  rest =
+    each("", "x todo", "1", "1 todo 2", "1 todo after=", "1 todo after=2 after=3", "1 todo by=2")
+  expect send(edit state, "MOVE t {rest}") == "ERR bad"
 }

@@ -1,13 +1,20 @@
 // Runs requests as talk.stet does, but with no connection and no disk.
 import ./commands
 import ./protocol
+import ./refusal { Refusal }
 import ./replies
 import ./state { State }
 
 // Returns the reply. A refused request's draft is discarded.
 pub fn send(edit state: State, line: Str) -> Text {
   var draft = copy state
-  reply = respond(edit draft, line) catch reason { return replies.refused(reason) }
+  reply = respond(edit draft, line) catch e {
+    return match e {
+      Refusal(reason) => replies.refused(reason)
+      replies.RefusedMove(move) => replies.refused_move(move)
+    }
+  }
+
   state = draft
   reply
 }
@@ -21,4 +28,18 @@ pub fn state_after(lines: [Str]) -> State {
   var state = State.new()
   for line in lines { expect send(edit state, line).starts_with("OK") }
   state
+}
+
+// Draws board t's card numbers, as in "2 1 | | 3".
+pub fn layout(state: State) -> Text {
+  board = state.board("t")
+  var words = List<Text>()
+  for column in 0..board.columns.size {
+    if column > 0 { words.push("|") }
+    for card in board.cards {
+      if card.column == column { words.push("{Int(card.id)}") }
+    }
+  }
+
+  words.join(" ")
 }

@@ -1,4 +1,5 @@
 // These tests run the real main on a simulated network, disk and clock.
+import tasks
 import server/scenarios { checkpoint, power_loss, send_sigterm, start, wait, write_bytes }
 
 with scenarios
@@ -60,5 +61,27 @@ test "a client is told why the server hangs up" {
     send_sigterm()
     expect since.exit_codes() == [0]
     expect receive("ann") == ["BYE stopping"]
+  })
+}
+
+fn set_up(requests: [Str]) {
+  for request in requests {
+    expect send("owner", request) is [reply] and reply.starts_with("OK")
+  }
+}
+
+// With `only: []` there are no faults, and just the order of the server's tasks changes.
+test "when three people drag into a column's last place, one gets it" {
+  with_server(() => {
+    set_up(["CREATE t todo doing:1 done", "ADD t todo - A", "ADD t todo - B", "ADD t todo - C"])
+    replies = simulate(only: [], () => {
+      tasks.map_index(3, i => send("client-{i}", "MOVE t {i + 1} doing")[0])
+    })
+
+    expect replies.count(reply => reply.starts_with("OK")) == 1
+    refusals = replies
+      .filter(reply => reply.starts_with("ERR full"))
+      .map(reply => reply.cut_text("column=").1 else "")
+    expect refusals == ["todo position=0 revision=4", "todo position=1 revision=4"]
   })
 }

@@ -1,5 +1,7 @@
 // Parses a line into a request. README.md lists the commands.
 import ./board { Column }
+import ./card { CardId }
+import ./placement { Gap }
 import ./refusal { Refusal }
 import ./words { Name, Title }
 
@@ -8,10 +10,11 @@ pub type Request = change(board: Name, command: Command)
 pub type Command =
   | create(columns: List<Column>)
   | add(column: Name, labels: List<Name>, title: Title)
+  | move(card: CardId, column: Name, gap: Gap)
 
 pub fn parse(line: [u8]) -> Request {
   (verb, _) = line.cut(' ')
-  if verb.utf8_lossy() is not "CREATE" | "ADD" { fail Refusal.unknown }
+  if verb.utf8_lossy() is not "CREATE" | "ADD" | "MOVE" { fail Refusal.unknown }
 
   words = (line.utf8() else fail Refusal.bad).split(' ').list()
   [verb_text, board, ..] = words else fail Refusal.bad
@@ -24,8 +27,24 @@ fn parse_command(verb: Str, words: [Str]) -> Command {
     ("CREATE", _) => :create(words.map(word => parse_column(word)))
     ("ADD", [column, labels, ..]) =>
       :add(parse_name(column), parse_labels(labels), parse_title(words[2..]))
+    ("MOVE", [card, column, ..]) =>
+      :move(parse_card(card), parse_name(column), parse_gap(words[2..]))
     else => fail Refusal.bad
   }
+}
+
+// Reads words such as "after=3", in any order.
+fn parse_gap(words: [Str]) -> Gap {
+  var gap = Gap {}
+  for word in words {
+    match word.cut('=') {
+      ("after", some(card)) if gap.after is none => gap.after = parse_card(card)
+      ("before", some(card)) if gap.before is none => gap.before = parse_card(card)
+      else => fail Refusal.bad
+    }
+  }
+
+  gap
 }
 
 // Reads "doing:3", or "todo" for a column with no limit.
@@ -45,6 +64,8 @@ fn parse_labels(word: Str) -> List<Name> {
 fn parse_number(word: Str) -> Size {
   Size.of(word.parse_digits(10) else fail Refusal.bad) else fail Refusal.bad
 }
+
+fn parse_card(word: Str) -> CardId { CardId(parse_number(word)) }
 
 fn parse_name(word: Str) -> Name { Name.of(word) else fail Refusal.bad }
 

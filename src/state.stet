@@ -20,6 +20,8 @@ pub State is saved_state.Stored {
 
 pub fn State.new() -> State { State {} }
 
+pub fn State.board(self, name: Name) -> Board { @boards.get(name) else fail Refusal.no_board }
+
 pub fn State.board_to_edit(edit self, name: Name) -> edit Board fails Refusal {
   edit board = @boards.get_to_edit(name) else fail Refusal.no_board
   board

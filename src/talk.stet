@@ -26,6 +26,7 @@ pub fn handle_connection(edit connection: listener.Connection) {
         // The client may be speaking another protocol, so its later lines mustn't run as commands.
         Refusal(:unknown) => return connection.send("ERR unknown\n")
         Refusal(reason) => replies.refused(reason)
+        replies.RefusedMove(move) => replies.refused_move(move)
         error.Error(failure) => {
           Log.line("can't save a change: {failure}")
           if failure.had_no_effect() { "ERR unsaved" } else { "ERR unsure" }

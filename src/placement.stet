@@ -1,0 +1,56 @@
+// Chooses where a dragged card lands.
+import ./card { Card, CardId, Cards, has_unique_ids, is_above, is_at }
+
+// The cards that someone dropped a card between, as their screen showed them. There may be hidden
+// cards in the gap, and either neighbor may have moved since, or been removed.
+pub data Gap { after: CardId? = none, before: CardId? = none }
+
+// Puts a card back among the board's others, and returns its index.
+pub fn drop_card(edit cards: Cards, take dragged: Card, gap: Gap) -> Size {
+  proved require has_unique_ids(cards), every card in cards { card.id != dragged.id }
+  spec id = old dragged.id
+  spec column = old dragged.column
+  claim result <= old cards.size
+    and cards == (old cards)[..result] + [Frozen.of(old dragged)] + (old cards)[result..]
+  claim has_unique_ids(cards)
+  claim if is_above(old cards, column, gap.after, gap.before) {
+    is_above(cards, column, gap.after, id) and is_above(cards, column, id, gap.before)
+  }
+
+  spec others = cards
+  to = choose_spot(cards, dragged.column, gap)
+  cards.insert(to, Frozen.of(dragged))
+  prove is_at(cards, to, column, id)
+  prove every i in 0..to {
+    is_at(others, i, column, gap.after) == is_at(cards, i, column, gap.after)
+  }
+
+  prove every j in to..others.size {
+    is_at(others, j, column, gap.before) == is_at(cards, j + 1, column, gap.before)
+  }
+
+  to
+}
+
+fn choose_spot(others: [Frozen<Card>], column: Size, gap: Gap) -> Size {
+  proved require has_unique_ids(others)
+  claim result <= others.size
+  claim every j in 0..others.size {
+    every i in 0..j {
+      if is_at(others, i, column, gap.after) and is_at(others, j, column, gap.before) {
+        i < result <= j
+      }
+    }
+  }
+
+  if find_neighbor(others, column, gap.after) is some(above) { return above + 1 }
+  if find_neighbor(others, column, gap.before) is some(below) { return below }
+
+  was_dropped_at_top = gap.after is none and gap.before is not none
+  if was_dropped_at_top { 0 } else { others.size }
+}
+
+// A neighbor only counts if it's still in the column.
+fn find_neighbor(others: [Frozen<Card>], column: Size, id: CardId?) -> Size? {
+  others.find_where(card => card.id == id and card.column == column)
+}
