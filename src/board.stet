@@ -81,7 +81,7 @@ pub fn Board.add(edit self, column_name: Name, title: Title, labels: [Name]) -> 
   @revision += 1
   @cards_added += 1
   id = CardId(@cards_added)
-  @cards.push(Frozen.of(Card { id, column, title, labels: distinct_labels }))
+  @cards.push(Frozen.of(Card { id, column, title, labels: distinct_labels, placed_at: @revision }))
   id
 }
 
@@ -98,6 +98,15 @@ pub fn Board.move(edit self, id: CardId, column_name: Name, gap: Gap) {
     any card in @cards { card.id == id and @columns[card.column].name == column_name }
   }
 
+  // **Races.** Nobody undoes a move that they haven't seen, if they say what they saw.
+  claim if succeeds and gap.seen is some(seen) {
+    every card in old @cards { card.id != id or card.placed_at <= seen <= old @revision }
+  }
+
+  claim if succeeds {
+    every card in @cards { card.id != id or card.placed_at > old @revision }
+  }
+
   // **Neighbors.** It lands between its neighbors, if they're still in that column and in order.
   claim if succeeds {
     spec target = @column_named(column_name)
@@ -110,12 +119,16 @@ pub fn Board.move(edit self, id: CardId, column_name: Name, gap: Gap) {
 
   from = @index_of(id)
   column = @column_named(column_name)
+  if gap.seen is some(seen) and not (@cards[from].placed_at <= seen <= @revision) {
+    fail Refusal.stale
+  }
+
   if column != @cards[from].column and @is_full(column) { fail Refusal.full }
 
   @revision += 1
   proof card.all_but_skips(@cards, from)
   proof card.removal_keeps_order(@cards, from, column, gap.after, gap.before)
-  moved = Card { ..@cards.remove(from).value, column }
+  moved = Card { ..@cards.remove(from).value, column, placed_at: @revision }
   spec others = @cards
   to = placement.drop_card(edit @cards, moved, gap)
   proof card.all_but_skips(@cards, to)

@@ -9,6 +9,7 @@ pub data Card {
   column: Size,  // An index into its board's columns.
   title: Title,
   labels: List<Name>,
+  placed_at: Int,  // The revision of its board that added it or last moved it.
 }
 
 // Cards of any columns. Those that share a column are listed from its top to its bottom. Each card

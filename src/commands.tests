@@ -76,6 +76,39 @@ test "with no neighbor left, a card that was dropped at the top goes there, and 
   expect layout_after(["MOVE t 3 todo after=5 before=6"]) == "1 2 4 3 | 5 6 |"
 }
 
+test "when one neighbor has been dragged away, the card stays with the other" {
+  expect layout_after(["MOVE t 3 todo before=1", "MOVE t 5 todo after=3 before=4 seen=6"])
+    == "3 1 2 5 4 | 6 |"
+  expect layout_after(["MOVE t 2 todo after=4", "MOVE t 5 todo after=1 before=2 seen=6"])
+    == "1 5 3 4 2 | 6 |"
+}
+
+test "when the neighbors have crossed, the card stays with the one that was still" {
+  seen = each("", " seen=6")
+  expect layout_after(["MOVE t 2 todo after=4", "MOVE t 5 todo after=2 before=3{seen}"])
+    == "1 5 3 4 2 | 6 |"
+  expect layout_after(["MOVE t 3 todo before=1", "MOVE t 5 todo after=2 before=3{seen}"])
+    == "3 1 2 5 4 | 6 |"
+}
+
+test "two cards that are dropped into one gap both land in it" {
+  expect layout_after([
+    "MOVE t 5 todo after=1 before=2 seen=6",
+    "MOVE t 6 todo after=1 before=2 seen=6",
+  ]) == "1 6 5 2 3 4 | |"
+}
+
+test "a move is stale only if its own card was moved since, or its revision is yet to come" {
+  var state = morning_board()
+  expect send(edit state, "MOVE t 1 done seen=6") == "OK card=1 column=done position=0 revision=7"
+  expect send(edit state, "MOVE t 1 todo seen=6")
+    == "ERR stale card=1 column=done position=0 revision=7"
+  expect send(edit state, "MOVE t 1 todo seen=8")
+    == "ERR stale card=1 column=done position=0 revision=7"
+  expect send(edit state, "MOVE t 2 done seen=6") == "OK card=2 column=done position=1 revision=8"
+  expect send(edit state, "MOVE t 1 todo seen=7") == "OK card=1 column=todo position=2 revision=9"
+}
+
 test "a full column can be reordered, but takes no more cards until one leaves" {
   var state = morning_board()
   expect send(edit state, "MOVE t 3 doing") == "ERR full card=3 column=todo position=2 revision=6"

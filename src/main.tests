@@ -85,3 +85,16 @@ test "when three people drag into a column's last place, one gets it" {
     expect refusals == ["todo position=0 revision=4", "todo position=1 revision=4"]
   })
 }
+
+test "when two people drag one card, the first wins and the second learns where it went" {
+  with_server(() => {
+    set_up(["CREATE t todo doing done", "ADD t todo - A"])
+    replies = simulate(only: [], () => {
+      tasks.map(["doing", "done"], column => send(column, "MOVE t 1 {column} seen=1")[0])
+    })
+
+    winner = if replies[0].starts_with("OK") { "doing" } else { "done" }
+    location = "card=1 column={winner} position=0 revision=2"
+    expect replies.sorted() == ["ERR stale {location}", "OK {location}"]
+  })
+}

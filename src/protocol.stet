@@ -40,6 +40,7 @@ fn parse_gap(words: [Str]) -> Gap {
     match word.cut('=') {
       ("after", some(card)) if gap.after is none => gap.after = parse_card(card)
       ("before", some(card)) if gap.before is none => gap.before = parse_card(card)
+      ("seen", some(revision)) if gap.seen is none => gap.seen = parse_number(revision)
       else => fail Refusal.bad
     }
   }

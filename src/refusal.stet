@@ -6,5 +6,6 @@ pub type Refusal =
   | no_board   // There's no such board.
   | no_column  // The board has no such column.
   | no_card    // The board has no such card.
+  | stale      // The card was moved after the revision that the caller saw.
   | full       // The column is at its limit.
   | quota      // The server or the board has no room for more.
