@@ -1,5 +1,6 @@
 // One board, and the rules for changing it. Other modules can't write its fields.
 import server/store
+import ./blockers
 import ./card { Card, CardId, Cards, all_but, has_unique_ids, is_above }
 import ./placement { Gap }
 import ./refusal { Refusal }
@@ -8,6 +9,7 @@ import ./words { Name, Title }
 const max_columns = 32
 const max_cards = 2_000
 const max_labels = 8
+const max_blockers = 32
 
 pub data Column { name: Name, limit: Size? }
 
@@ -19,7 +21,11 @@ pub type Board {
 }
   claim 2 <= @columns.size <= max_columns
   claim @cards.size <= max_cards
-  claim every card in @cards { Int(card.id) <= @cards_added }
+
+  // A new card's number isn't in use, even as a blocker.
+  claim every card in @cards {
+    Int(card.id) <= @cards_added and card.blockers.all(id => Int(id) <= @cards_added)
+  }
 
   // **One column.** Every card is in exactly one column.
   // allow(slow-guard): a board has at most `max_cards` cards
@@ -29,6 +35,16 @@ pub type Board {
   // allow(slow-guard): a board has at most `max_columns` columns and `max_cards` cards
   claim every index, column in @columns {
     if column.limit is some(limit) { @cards.count(card => card.column == index) <= limit }
+  }
+
+  // **Blockers.** No card is finished while a card that blocks it is unfinished.
+  // allow(slow-guard): a board has at most `max_cards` cards
+  claim every card in @cards {
+    if card.column == @columns.size - 1 {
+      every other in @cards {
+        other.column == card.column or not card.blockers.has(other.id)
+      }
+    }
   }
 
 pub Board is store.Row
@@ -64,6 +80,9 @@ fn Board.index_of(self, id: CardId) -> Size {
 fn Board.column_named(self, name: Name) -> Size {
   @columns.find_where(column => column.name == name) else fail Refusal.no_column
 }
+
+// The column for finished cards.
+fn Board.done(self) -> Size { @columns.size - 1 }
 
 fn Board.is_full(self, column: Size) -> Bool {
   @columns[column].limit is some(limit) and @cards.count(card => card.column == column) >= limit
@@ -117,13 +136,18 @@ pub fn Board.move(edit self, id: CardId, column_name: Name, gap: Gap) {
     }
   }
 
-  from = @index_of(id)
-  column = @column_named(column_name)
-  if gap.seen is some(seen) and not (@cards[from].placed_at <= seen <= @revision) {
-    fail Refusal.stale
+  // **Fairness.** A move is refused only if it names nothing, is stale, or would break a rule.
+  claim every card in old @cards {
+    every column in 0..@columns.size {
+      if card.id == id and @columns.find_where(each => each.name == column_name) == column {
+        succeeds == (old self).may_move(card, column, gap.seen)
+      }
+    }
   }
 
-  if column != @cards[from].column and @is_full(column) { fail Refusal.full }
+  from = @index_of(id)
+  column = @column_named(column_name)
+  if @refusal_to_move(@cards[from].value, column, gap.seen) is some(reason) { fail reason }
 
   @revision += 1
   proof card.all_but_skips(@cards, from)
@@ -133,4 +157,54 @@ pub fn Board.move(edit self, id: CardId, column_name: Name, gap: Gap) {
   to = placement.drop_card(edit @cards, moved, gap)
   proof card.all_but_skips(@cards, to)
   prove @cards[..to] + @cards[to + 1..] == others
+}
+
+fn Board.refusal_to_move(self, card: Card, column: Size, seen: Int?) -> Refusal? {
+  if seen is some(revision) and not (card.placed_at <= revision <= @revision) { return :stale }
+  if column == card.column { return none }
+  if column == @done() and blockers.is_waiting(@cards, @done(), card) { return :blocked }
+  if card.column == @done() and blockers.is_needed(@cards, @done(), card.id) { return :needed }
+  if @is_full(column) { :full } else { none }
+}
+
+// The same decision, as README.md words it.
+spec fn Board.may_move(self, card: Card, column: Int, seen: Int?) -> Bool {
+  last = @columns.size - 1
+  is_current = if seen is some(revision) { card.placed_at <= revision <= @revision } else { true }
+  has_room = if @columns[column].limit is some(limit) {
+    @cards.count(other => other.column == column) < limit
+  } else {
+    true
+  }
+
+  keeps_order = every other in @cards {
+    if column == last {
+      other.column == last or not card.blockers.has(other.id)
+    } else {
+      other.column != last or not other.blockers.has(card.id)
+    }
+  }
+
+  is_current and (column == card.column or (has_room and keeps_order))
+}
+
+// ## Blockers
+
+pub fn Board.block(edit self, id: CardId, blocker: CardId) {
+  at = @index_of(id)
+  blocker_is_finished = @cards[@index_of(blocker)].column == @done()
+  var card = @cards[at].value
+  if blockers.depends_on(@cards, blocker, id) { fail Refusal.cycle }
+  if card.column == @done() and not blocker_is_finished { fail Refusal.blocked }
+  card.blockers.push_unique(blocker)
+  if card.blockers.size > max_blockers { fail Refusal.quota }
+
+  @revision += 1
+  @cards[at] = Frozen.of(card)
+}
+
+pub fn Board.unblock(edit self, id: CardId, blocker: CardId) {
+  at = @index_of(id)
+  @revision += 1
+  @cards[at] = Frozen.of(@cards[at].value.without_blocker(blocker))
 }

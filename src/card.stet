@@ -9,7 +9,12 @@ pub data Card {
   column: Size,  // An index into its board's columns.
   title: Title,
   labels: List<Name>,
-  placed_at: Int,  // The revision of its board that added it or last moved it.
+  blockers: List<CardId> = [],  // The cards that have to be finished before this one.
+  placed_at: Int,               // The revision of its board that added it or last moved it.
+}
+
+pub fn Card.without_blocker(self, id: CardId) -> Card {
+  Card { ..self, blockers: @blockers.filter(blocker => blocker != id) }
 }
 
 // Cards of any columns. Those that share a column are listed from its top to its bottom. Each card

@@ -2,6 +2,7 @@
 // State, which is discarded if the command is refused.
 import ./board { Board }
 import ./protocol { Command }
+import ./refusal { Refusal }
 import ./replies { RefusedMove }
 import ./state { State }
 import ./words { Name }
@@ -26,5 +27,13 @@ pub fn run(edit state: State, name: Name, command: Command) -> Text {
 
       replies.placed(board.locate(id))
     }
+    :block(id, blocker) => update(edit state, name, board => board.block(id, blocker))
+    :unblock(id, blocker) => update(edit state, name, board => board.unblock(id, blocker))
   }
+}
+
+fn update(edit state: State, name: Name, make_edit: fn(edit Board) fails Refusal) -> Text {
+  edit board = state.board_to_edit(name)
+  make_edit(edit board)
+  replies.changed(board.revision)
 }

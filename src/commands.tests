@@ -1,6 +1,5 @@
 import ./board { Column }
 import ./helpers { layout, send, state_after }
-import ./refusal { Refusal }
 
 test "a new card goes to the bottom of its column, if there's room" {
   var state = state_after(["CREATE t todo doing:1 done"])
@@ -126,4 +125,50 @@ test "a move that makes no sense is told why" {
   rest =
     each("", "x todo", "1", "1 todo 2", "1 todo after=", "1 todo after=2 after=3", "1 todo by=2")
   expect send(edit state, "MOVE t {rest}") == "ERR bad"
+}
+
+// ## Blockers
+
+test "a card can be worked on, but not finished, until all its blockers are finished" {
+  var state = morning_board()
+  expect send(edit state, "BLOCK t 5 1") == "OK revision=7"
+  expect send(edit state, "BLOCK t 5 2") == "OK revision=8"
+  expect send(edit state, "MOVE t 5 todo").starts_with("OK")
+  expect send(edit state, "MOVE t 1 done").starts_with("OK")
+  expect send(edit state, "MOVE t 5 done")
+    == "ERR blocked card=5 column=todo position=3 revision=10"
+  expect send(edit state, each("MOVE t 2 done", "UNBLOCK t 5 2")).starts_with("OK")
+  expect send(edit state, "MOVE t 5 done").starts_with("OK")
+}
+
+test "a finished card never gains an unfinished blocker" {
+  var state =
+    state_after(["CREATE t todo done", "ADD t done - A", "ADD t done - B", "ADD t todo - C"])
+  expect send(edit state, "BLOCK t 1 3") == "ERR blocked"
+  expect send(edit state, "BLOCK t 1 2") == "OK revision=4"
+  expect send(edit state, "MOVE t 2 todo") == "ERR needed card=2 column=done position=1 revision=4"
+  for line in ["MOVE t 2 done before=1", "MOVE t 1 todo", "MOVE t 2 todo"] {
+    expect send(edit state, line).starts_with("OK")
+  }
+}
+
+test "cards can share a blocker, but can't block each other in a circle" {
+  var state = morning_board()
+  for pair in ["1 2", "1 3", "2 4", "3 4", "3 4"] {
+    expect send(edit state, "BLOCK t {pair}").starts_with("OK")
+  }
+
+  for pair in ["1 1", "2 1", "4 1"] { expect send(edit state, "BLOCK t {pair}") == "ERR cycle" }
+  for pair in ["1 7", "7 1"] { expect send(edit state, "BLOCK t {pair}") == "ERR no_card" }
+}
+
+test "a card has at most 32 blockers" {
+  var state = state_after(["CREATE t todo done"])
+  for _ in 0..34 { _ = send(edit state, "ADD t todo - Task") }
+  for blocker in 2..=33 {
+    expect send(edit state, "BLOCK t 1 {blocker}").starts_with("OK")
+  }
+
+  expect send(edit state, "BLOCK t 1 34") == "ERR quota"
+  expect send(edit state, "BLOCK t 1 33").starts_with("OK")
 }

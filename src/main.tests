@@ -98,3 +98,14 @@ test "when two people drag one card, the first wins and the second learns where 
     expect replies.sorted() == ["ERR stale {location}", "OK {location}"]
   })
 }
+
+test "a card isn't finished at the same time as its blocker is reopened" {
+  with_server(() => {
+    set_up(["CREATE t todo done", "ADD t done - A", "ADD t todo - B", "BLOCK t 2 1"])
+    replies = simulate(
+      only: [],
+      () => tasks.map(["1 todo", "2 done"], move => send(move, "MOVE t {move}")[0]),
+    )
+    expect replies.count(reply => reply.starts_with("OK")) == 1
+  })
+}

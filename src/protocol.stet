@@ -11,10 +11,14 @@ pub type Command =
   | create(columns: List<Column>)
   | add(column: Name, labels: List<Name>, title: Title)
   | move(card: CardId, column: Name, gap: Gap)
+  | block(card: CardId, blocker: CardId)
+  | unblock(card: CardId, blocker: CardId)
 
 pub fn parse(line: [u8]) -> Request {
   (verb, _) = line.cut(' ')
-  if verb.utf8_lossy() is not "CREATE" | "ADD" | "MOVE" { fail Refusal.unknown }
+  if verb.utf8_lossy() is not "CREATE" | "ADD" | "MOVE" | "BLOCK" | "UNBLOCK" {
+    fail Refusal.unknown
+  }
 
   words = (line.utf8() else fail Refusal.bad).split(' ').list()
   [verb_text, board, ..] = words else fail Refusal.bad
@@ -29,6 +33,8 @@ fn parse_command(verb: Str, words: [Str]) -> Command {
       :add(parse_name(column), parse_labels(labels), parse_title(words[2..]))
     ("MOVE", [card, column, ..]) =>
       :move(parse_card(card), parse_name(column), parse_gap(words[2..]))
+    ("BLOCK", [card, blocker]) => :block(parse_card(card), parse_card(blocker))
+    ("UNBLOCK", [card, blocker]) => :unblock(parse_card(card), parse_card(blocker))
     else => fail Refusal.bad
   }
 }
