@@ -88,6 +88,18 @@ fn Board.is_full(self, column: Size) -> Bool {
   @columns[column].limit is some(limit) and @cards.count(card => card.column == column) >= limit
 }
 
+// ## Columns
+
+pub fn Board.set_limit(edit self, column_name: Name, limit: Size?) {
+  column = @column_named(column_name)
+  if limit is some(most) and @cards.count(card => card.column == column) > most {
+    fail Refusal.full
+  }
+
+  @revision += 1
+  @columns[column].limit = limit
+}
+
 // ## Cards
 
 // Adds a card at the bottom of a column.
@@ -104,6 +116,37 @@ pub fn Board.add(edit self, column_name: Name, title: Title, labels: [Name]) -> 
   id
 }
 
+// Removes a card, which then blocks no others.
+pub fn Board.remove(edit self, id: CardId) {
+  _ = @cards.remove(@index_of(id))
+  @revision += 1
+  for edit card in @cards {
+    if card.blockers.has(id) { card.edit_value(blocked => blocked.drop_blocker(id)) }
+  }
+}
+
+pub fn Board.set_title(edit self, id: CardId, title: Title) {
+  at = @index_of(id)
+  @revision += 1
+  @cards[at].edit_value(card => { card.title = title })
+}
+
+pub fn Board.label(edit self, id: CardId, label: Name) {
+  at = @index_of(id)
+  var card = @cards[at].value
+  card.labels.push_unique(label)
+  if card.labels.size > max_labels { fail Refusal.quota }
+
+  @revision += 1
+  @cards[at] = Frozen.of(card)
+}
+
+pub fn Board.unlabel(edit self, id: CardId, label: Name) {
+  at = @index_of(id)
+  @revision += 1
+  @cards[at].edit_value(card => card.labels.retain(each => each != label))
+}
+
 // ## Moves
 
 pub fn Board.move(edit self, id: CardId, column_name: Name, gap: Gap) {
@@ -112,9 +155,17 @@ pub fn Board.move(edit self, id: CardId, column_name: Name, gap: Gap) {
   // No other card is lost, copied, changed or reordered.
   claim all_but(@cards, id) == all_but(old @cards, id)
 
-  // The card is in the column that was asked for.
+  // The card is in the column that was asked for, and takes its title, labels and blockers along.
   claim if succeeds {
     any card in @cards { card.id == id and @columns[card.column].name == column_name }
+  }
+
+  claim @columns == old @columns
+  claim every was in old @cards {
+    every now in @cards {
+      was.id != now.id
+        or now.value == Card { ..was.value, column: now.column, placed_at: now.placed_at }
+    }
   }
 
   // **Races.** Nobody undoes a move that they haven't seen, if they say what they saw.
@@ -191,6 +242,10 @@ spec fn Board.may_move(self, card: Card, column: Int, seen: Int?) -> Bool {
 // ## Blockers
 
 pub fn Board.block(edit self, id: CardId, blocker: CardId) {
+  claim if succeeds {
+    any card in @cards { card.id == id and card.blockers.has(blocker) }
+  }
+
   at = @index_of(id)
   blocker_is_finished = @cards[@index_of(blocker)].column == @done()
   var card = @cards[at].value
@@ -206,5 +261,5 @@ pub fn Board.block(edit self, id: CardId, blocker: CardId) {
 pub fn Board.unblock(edit self, id: CardId, blocker: CardId) {
   at = @index_of(id)
   @revision += 1
-  @cards[at] = Frozen.of(@cards[at].value.without_blocker(blocker))
+  @cards[at].edit_value(card => card.drop_blocker(blocker))
 }

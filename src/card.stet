@@ -13,9 +13,7 @@ pub data Card {
   placed_at: Int,               // The revision of its board that added it or last moved it.
 }
 
-pub fn Card.without_blocker(self, id: CardId) -> Card {
-  Card { ..self, blockers: @blockers.filter(blocker => blocker != id) }
-}
+pub fn Card.drop_blocker(edit self, id: CardId) { @blockers.retain(blocker => blocker != id) }
 
 // Cards of any columns. Those that share a column are listed from its top to its bottom. Each card
 // is shared by all the versions of the board that have it.

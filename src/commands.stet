@@ -27,6 +27,11 @@ pub fn run(edit state: State, name: Name, command: Command) -> Text {
 
       replies.placed(board.locate(id))
     }
+    :set_limit(column, limit) => update(edit state, name, board => board.set_limit(column, limit))
+    :remove(id) => update(edit state, name, board => board.remove(id))
+    :set_title(id, title) => update(edit state, name, board => board.set_title(id, title))
+    :label(id, label) => update(edit state, name, board => board.label(id, label))
+    :unlabel(id, label) => update(edit state, name, board => board.unlabel(id, label))
     :block(id, blocker) => update(edit state, name, board => board.block(id, blocker))
     :unblock(id, blocker) => update(edit state, name, board => board.unblock(id, blocker))
   }

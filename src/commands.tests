@@ -32,6 +32,49 @@ test "a board holds 2,000 cards" {
   expect board.add("done", "Plan", []) fails Refusal.quota
 }
 
+test "a card's title and labels can be changed" {
+  var state = state_after([
+    "CREATE t todo done",
+    "ADD t todo bug,ui,bug Plan",
+    "LABEL t 1 ui",
+    "LABEL t 1 ops",
+    "UNLABEL t 1 bug",
+    "UNLABEL t 1 other",
+    "TITLE t 1 Plan  again",
+  ])
+  card = state.board("t").cards[0]
+  expect card.title == "Plan  again" and card.labels == ["ui", "ops"]
+
+  for label in 3..=8 {
+    expect send(edit state, "LABEL t 1 {label}").starts_with("OK")
+  }
+
+  expect send(edit state, "LABEL t 1 9") == "ERR quota"
+  expect send(edit state, "TITLE t 1") == "ERR bad"
+  expect send(edit state, "TITLE t 2 Plan") == "ERR no_card"
+}
+
+test "a limit can be changed, but not to less than the column holds" {
+  var state = state_after(["CREATE t todo done", "ADD t todo - A", "ADD t todo - B"])
+  expect send(edit state, "LIMIT t todo 1") == "ERR full"
+  expect send(edit state, "LIMIT t todo 2") == "OK revision=3"
+  expect send(edit state, "ADD t todo - C") == "ERR full"
+  expect send(edit state, "LIMIT t todo -") == "OK revision=4"
+  expect send(edit state, "ADD t todo - C").starts_with("OK")
+  expect send(edit state, "LIMIT t done 0") == "OK revision=6"
+  expect send(edit state, "MOVE t 1 done").starts_with("ERR full")
+}
+
+test "a removed card blocks nothing, and its number isn't used again" {
+  var state = state_after(["CREATE t todo done", "ADD t todo - A", "ADD t todo - B", "BLOCK t 1 2"])
+  expect send(edit state, "REMOVE t 2") == "OK revision=4"
+  expect send(edit state, "REMOVE t 2") == "ERR no_card"
+  expect send(edit state, "ADD t todo - C") == "OK card=3 column=todo position=1 revision=5"
+  expect send(edit state, "BLOCK t 3 1") == "OK revision=6"
+  expect send(edit state, "MOVE t 1 done").starts_with("OK")
+  expect layout(state) == "3 | 1"
+}
+
 // ## Moves
 
 // Its layout is "1 2 3 4 | 5 6 |", at revision 6, and the middle column is full.

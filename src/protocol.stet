@@ -9,30 +9,44 @@ pub type Request = change(board: Name, command: Command)
 
 pub type Command =
   | create(columns: List<Column>)
+  | set_limit(column: Name, limit: Size?)
   | add(column: Name, labels: List<Name>, title: Title)
   | move(card: CardId, column: Name, gap: Gap)
+  | remove(card: CardId)
+  | set_title(card: CardId, title: Title)
+  | label(card: CardId, label: Name)
+  | unlabel(card: CardId, label: Name)
   | block(card: CardId, blocker: CardId)
   | unblock(card: CardId, blocker: CardId)
 
 pub fn parse(line: [u8]) -> Request {
-  (verb, _) = line.cut(' ')
-  if verb.utf8_lossy() is not "CREATE" | "ADD" | "MOVE" | "BLOCK" | "UNBLOCK" {
-    fail Refusal.unknown
-  }
+  (first_word, _) = line.cut(' ')
+  if not is_verb(first_word.utf8_lossy()) { fail Refusal.unknown }
 
   words = (line.utf8() else fail Refusal.bad).split(' ').list()
-  [verb_text, board, ..] = words else fail Refusal.bad
-  :change(parse_name(board), parse_command(verb_text, words[2..]))
+  [verb, board, ..] = words else fail Refusal.bad
+  :change(parse_name(board), parse_command(verb, words[2..]))
+}
+
+fn is_verb(word: Str) -> Bool {
+  word is "CREATE" | "LIMIT" | "ADD" | "MOVE" | "REMOVE" | "TITLE" | "LABEL" | "UNLABEL" | "BLOCK"
+    | "UNBLOCK"
 }
 
 // `words` are those after the board's name.
 fn parse_command(verb: Str, words: [Str]) -> Command {
   match (verb, words) {
     ("CREATE", _) => :create(words.map(word => parse_column(word)))
+    ("LIMIT", [column, "-"]) => :set_limit(parse_name(column), none)
+    ("LIMIT", [column, limit]) => :set_limit(parse_name(column), parse_number(limit))
     ("ADD", [column, labels, ..]) =>
       :add(parse_name(column), parse_labels(labels), parse_title(words[2..]))
     ("MOVE", [card, column, ..]) =>
       :move(parse_card(card), parse_name(column), parse_gap(words[2..]))
+    ("REMOVE", [card]) => :remove(parse_card(card))
+    ("TITLE", [card, ..]) => :set_title(parse_card(card), parse_title(words[1..]))
+    ("LABEL", [card, label]) => :label(parse_card(card), parse_name(label))
+    ("UNLABEL", [card, label]) => :unlabel(parse_card(card), parse_name(label))
     ("BLOCK", [card, blocker]) => :block(parse_card(card), parse_card(blocker))
     ("UNBLOCK", [card, blocker]) => :unblock(parse_card(card), parse_card(blocker))
     else => fail Refusal.bad

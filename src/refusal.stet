@@ -7,7 +7,7 @@ pub type Refusal =
   | no_column  // The board has no such column.
   | no_card    // The board has no such card.
   | stale      // The card was moved after the revision that the caller saw.
-  | full       // The column is at its limit.
+  | full       // The column would be over its limit.
   | blocked    // A finished card would have an unfinished blocker.
   | needed     // The card can't be reopened, because it blocks a finished one.
   | cycle      // The card would block itself, so it could never be finished.
