@@ -1,0 +1,48 @@
+import ./helpers { send, state_after }
+
+// Returns what a viewer of bugs is told after these requests. Cards 1, 3 and 4 are bugs.
+fn told(lines: [Str]) -> List<Text> {
+  var state = state_after([
+    "CREATE t todo done",
+    "ADD t todo bug A",
+    "ADD t todo ui B",
+    "ADD t todo ui,bug C",
+    "ADD t todo bug D",
+  ])
+  shown = View.of_board(state.board("t"), "bug")
+  for line in lines { expect send(edit state, line).starts_with("OK") }
+
+  update = update_between(shown, View.of_board(state.board("t"), "bug"))
+  update.columns.map(column => "column {column.name}")
+    + update.left.map(id => "leave {Int(id)}")
+    + update.placed.map(it => "{it.motion.name} {Int(it.card.id)} at {it.position}")
+}
+
+test "a move shifts only the card that was dragged, and its position counts only what's shown" {
+  expect told(["MOVE t 1 todo"]) == ["shift 1 at 2"]
+  expect told(["MOVE t 1 todo after=3"]) == ["shift 1 at 1"]
+  expect told(["MOVE t 4 todo before=1"]) == ["shift 4 at 0"]
+  expect told(["MOVE t 2 done", "MOVE t 3 done"]) == ["shift 3 at 0"]
+}
+
+test "a card enters and leaves with its label" {
+  expect told(["LABEL t 2 bug"]) == ["enter 2 at 1"]
+  expect told(["ADD t todo bug E"]) == ["enter 5 at 3"]
+  expect told(["UNLABEL t 3 bug"]) == ["leave 3"]
+  expect told(["REMOVE t 3"]) == ["leave 3"]
+}
+
+test "edits and limits are passed on" {
+  expect told(["TITLE t 3 New"]) == ["edit 3 at 1"]
+  expect told(["BLOCK t 4 2"]) == ["edit 4 at 2"]
+  expect told(["LIMIT t done 5"]) == ["column done"]
+}
+
+test "nothing is said about hidden cards" {
+  expect told(["MOVE t 2 todo", "TITLE t 2 New", "ADD t done ui E", "REMOVE t 2"]) == []
+}
+
+test "a viewer who has fallen behind gets only the outcome" {
+  expect told(["MOVE t 1 done", "ADD t todo bug E", "MOVE t 1 todo", "REMOVE t 3", "REMOVE t 5"])
+    == ["leave 3", "shift 1 at 1"]
+}
