@@ -12,7 +12,7 @@ pub fn run(edit state: State, name: Name, command: Command) -> Text {
   match command {
     :create(columns) => {
       state.add_board(name, Board(columns))
-      replies.changed(0)
+      replies.ok(0)
     }
     :add(column, labels, title) => {
       edit board = state.board_to_edit(name)
@@ -40,5 +40,5 @@ pub fn run(edit state: State, name: Name, command: Command) -> Text {
 fn update(edit state: State, name: Name, make_edit: fn(edit Board) fails Refusal) -> Text {
   edit board = state.board_to_edit(name)
   make_edit(edit board)
-  replies.changed(board.revision)
+  replies.ok(board.revision)
 }

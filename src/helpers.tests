@@ -20,7 +20,7 @@ pub fn send(edit state: State, line: Str) -> Text {
 }
 
 fn respond(edit state: State, line: Str) -> Text {
-  :change(board, command) = protocol.parse(line)
+  :change(board, command) = protocol.parse(line) else panic("only a connection can watch")
   commands.run(edit state, board, command)
 }
 

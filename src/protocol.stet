@@ -5,7 +5,7 @@ import ./placement { Gap }
 import ./refusal { Refusal }
 import ./words { Name, Title }
 
-pub type Request = change(board: Name, command: Command)
+pub type Request = watch(board: Name, label: Name?) | change(board: Name, command: Command)
 
 pub type Command =
   | create(columns: List<Column>)
@@ -24,13 +24,17 @@ pub fn parse(line: [u8]) -> Request {
   if not is_verb(first_word.utf8_lossy()) { fail Refusal.unknown }
 
   words = (line.utf8() else fail Refusal.bad).split(' ').list()
-  [verb, board, ..] = words else fail Refusal.bad
-  :change(parse_name(board), parse_command(verb, words[2..]))
+  match words[..] {
+    ["WATCH", board] => :watch(parse_name(board), none)
+    ["WATCH", board, label] => :watch(parse_name(board), parse_name(label))
+    [verb, board, ..] => :change(parse_name(board), parse_command(verb, words[2..]))
+    else => fail Refusal.bad
+  }
 }
 
 fn is_verb(word: Str) -> Bool {
-  word is "CREATE" | "LIMIT" | "ADD" | "MOVE" | "REMOVE" | "TITLE" | "LABEL" | "UNLABEL" | "BLOCK"
-    | "UNBLOCK"
+  word is "WATCH" | "CREATE" | "LIMIT" | "ADD" | "MOVE" | "REMOVE" | "TITLE" | "LABEL" | "UNLABEL"
+    | "BLOCK" | "UNBLOCK"
 }
 
 // `words` are those after the board's name.

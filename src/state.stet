@@ -3,6 +3,7 @@ import server/saved_state
 import server/store
 import ./board { Board }
 import ./refusal { Refusal }
+import ./view { View }
 import ./words { Name }
 
 const max_boards = 10_000
@@ -15,12 +16,28 @@ pub State is store.Tables
 pub const database = saved_state.Database<State>.new()
 
 pub State is saved_state.Stored {
-  fn rules(_before: State, _after: State, edit _tx: saved_state.Tx) {}
+  // This runs after every change, and nothing is saved if the rule is broken.
+  fn rules(before: State, after: State, edit tx: saved_state.Tx) {
+    // Viewers only look at a board again when its revision changes.
+    is_noticed = after.boards.all_changes(before.boards, (_, was, now) => match (was, now) {
+      (none, _) => true
+      (some(_), none) => false
+      (some(earlier), some(later)) => later.revision > earlier.revision
+    })
+
+    tx.guard_rule("a board is never removed, and each change raises its revision", is_noticed)
+  }
 }
 
 pub fn State.new() -> State { State {} }
 
 pub fn State.board(self, name: Name) -> Board { @boards.get(name) else fail Refusal.no_board }
+
+pub fn State.revision(self, name: Name) -> Int? { @boards.read(name, board => board.revision) }
+
+pub fn State.view(self, name: Name, label: Name?) -> View {
+  @boards.read(name, board => View.of_board(board, label)) else fail Refusal.no_board
+}
 
 pub fn State.board_to_edit(edit self, name: Name) -> edit Board fails Refusal {
   edit board = @boards.get_to_edit(name) else fail Refusal.no_board

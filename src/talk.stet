@@ -8,6 +8,7 @@ import ./protocol
 import ./refusal { Refusal }
 import ./replies
 import ./state { database }
+import ./viewer { Viewer }
 
 const max_line_size = 4_096
 
@@ -15,13 +16,15 @@ pub const options: listener.Options = listener.Options {
   idle_timeout: 10m,
   request_read_timeout: 30s,
   shutdown_timeout: 4s,
+  files_per_connection: 0,
+  memory_per_connection: 256 << 10,  // A view of the largest board, and an update to it.
 }
 
 pub fn handle_connection(edit connection: listener.Connection) {
+  var watching: Viewer? = none
   loop {
-    connection.mark_idle()  // A shutdown doesn't wait for a connection that is between requests.
-    line = connection.read_line(max_line_size)
-    reply = respond(line) catch e {
+    line = read_request(edit connection, edit watching)
+    reply = respond(edit connection, edit watching, line) catch e {
       match e {
         // The client may be speaking another protocol, so its later lines mustn't run as commands.
         Refusal(:unknown) => return connection.send("ERR unknown\n")
@@ -31,17 +34,38 @@ pub fn handle_connection(edit connection: listener.Connection) {
           Log.line("can't save a change: {failure}")
           if failure.had_no_effect() { "ERR unsaved" } else { "ERR unsure" }
         }
+        listener.EndReason(reason) => fail reason
       }
     }
 
+    // The view goes first, so that it's never older than the reply.
+    if edit watching is some(current) { current.catch_up(edit connection) }
     connection.send("{reply}\n")
   }
 }
 
-fn respond(line: [u8]) -> Text {
+fn read_request(edit connection: listener.Connection, edit watching: Viewer?) -> List<u8> {
+  if edit watching is some(current) { return current.read_line(edit connection, max_line_size) }
+
+  connection.mark_idle()  // A shutdown doesn't wait for a connection that is between requests.
+  connection.read_line(max_line_size)
+}
+
+fn respond(edit connection: listener.Connection, edit watching: Viewer?, line: [u8]) -> Text {
   match protocol.parse(line) {
-    :change(board, command) =>
+    :watch(board, label) => {
+      started = viewer.start(edit connection, board, label)
+
+      // A viewer may only listen. TCP keepalive drops a dead one.
+      connection.idle_timeout = forever
+      reply = replies.ok(started.revision())
+      watching = started
+      reply
+    }
+    :change(board, command) => {
+      connection.flush()  // Earlier replies shouldn't wait for the disk.
       database.change(rules.no_caller(), (state, _) => commands.run(edit state, board, command))
+    }
   }
 }
 

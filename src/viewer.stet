@@ -1,0 +1,67 @@
+// Keeps one connection's view current. It reads only what's been saved.
+import server/listener
+import ./replies
+import ./state { database }
+import ./view { Update, View }
+import ./words { Name }
+
+// A large update is sent in pieces, so that a slow reader doesn't hold all of its text in memory.
+const piece_size = 32 << 10
+
+// `shown` is what the client has once it has read all that was sent.
+pub type Viewer { board: Name, label: Name?, shown: View }
+
+// Sends the whole view, which replaces any that the client had.
+pub fn start(edit connection: listener.Connection, board: Name, label: Name?) -> Viewer {
+  current = database.state().view(board, label)
+  send_update(edit connection, "VIEW", current, view.update_between(View.blank(), current))
+  Viewer { board, label, shown: current }
+}
+
+pub fn Viewer.revision(self) -> Int { @shown.revision }
+
+// Sends whatever has changed in the view, if anything has.
+pub fn Viewer.catch_up(edit self, edit connection: listener.Connection) {
+  if database.state().revision(@board) == @revision() { return }
+
+  current = database.state().view(@board, @label) catch _ { panic("a board is never removed") }
+  update = view.update_between(@shown, current)
+  @shown = current
+  if update.size() > 0 { send_update(edit connection, "UPDATE", @shown, update) }
+}
+
+// Sends updates as the board changes, until the client sends a line.
+pub fn Viewer.read_line(
+  edit self,
+  edit connection: listener.Connection,
+  max_size: Int,
+) -> List<u8> {
+  loop {
+    news = database.watch(state => state.revision(@board) != @revision()) catch _ {
+      fail listener.EndReason.aborted
+    }
+
+    connection.mark_idle()
+    if connection.read_line_or(max_size, news.key, () => news.is_due()) is some(line) {
+      return line
+    }
+
+    @catch_up(edit connection)
+  }
+}
+
+fn send_update(edit connection: listener.Connection, heading: Str, current: View, update: Update) {
+  var text = "{heading} revision={current.revision} lines={update.size()}\n"
+  for column in update.columns { text.add("{replies.column(column)}\n") }
+  for id in update.left { text.add("{replies.leave(id)}\n") }
+  for placement in update.placed {
+    if text.size >= piece_size {
+      connection.send(text)
+      text.clear()
+    }
+
+    text.add("{replies.placement(placement, current.columns)}\n")
+  }
+
+  connection.send(text)
+}
