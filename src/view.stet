@@ -2,6 +2,8 @@
 //
 // An update comes from comparing the two views, and not from the commands in between. So a viewer
 // who has fallen behind catches up in one step, and nothing has to be queued for them.
+part view_lemmas
+
 import ./board { Board, Column }
 import ./card { Card, CardId, Cards, has_unique_ids }
 import ./words { Name }
@@ -17,6 +19,11 @@ pub fn View.blank() -> View { View {} }
 
 // With no label, it has every card.
 pub fn View.of_board(board: Board, label: Name?) -> View {
+  // **Filters.** A view is the full board with the other cards removed.
+  claim result.cards
+    == board.cards.filter(card => if label is some(name) { card.labels.has(name) } else { true })
+  claim result.columns == board.columns and result.revision == board.revision
+
   cards = if label is some(name) {
     board.cards.filter(card => card.labels.has(name))
   } else {
@@ -44,10 +51,20 @@ pub type Motion =
 pub fn Update.size(self) -> Int { @columns.size + @left.size + @placed.size }
 
 pub fn update_between(shown: View, current: View) -> Update {
+  // **Updates.** Whatever a viewer had, following the update gives them exactly the current view.
+  claim every column: Int {
+    put_in(take_out(in_column(shown.cards, column), result), column, result.placed)
+      == in_column(current.cards, column)
+  }
+
+  // Nobody is sent a card that their view hides, or told that one has left when it hasn't.
+  claim every placement in result.placed { current.cards.has(placement.card) }
+  claim every id in result.left { current.cards.all(card => card.id != id) }
+
   current_ids = Set.of(current.cards.map(card => card.id))
   shown_at = indexes_by_id(shown.cards)
   still = still_ids(shown.cards, shown_at, current.cards)
-  Update {
+  update = Update {
     columns: current.columns.filter(column => not shown.columns.has(column)),
     left: shown.cards.map(card => card.id).filter(id => not current_ids.has(id)),
     placed: placements(current, still, card => {
@@ -55,9 +72,22 @@ pub fn update_between(shown: View, current: View) -> Update {
       if shown.cards[at].placed_at == card.placed_at { :edit } else { :shift }
     }),
   }
+
+  prove every card in shown.cards { names(update, card.id) != still.has(card.id) }
+  prove every column: Int {
+    take_out(in_column(shown.cards, column), update)
+      == in_column(among(current.cards, still), column)
+  } by {
+    leaves_still_cards(shown.cards, still, update, column)
+  }
+
+  update
 }
 
 fn indexes_by_id(cards: [Frozen<Card>]) -> Map<CardId, Size> {
+  claim every id, at in result { at < cards.size and cards[at].id == id }
+  claim every card in cards { result.has(card.id) }
+
   var indexes = Map<CardId, Size>()
   for at, card in cards { indexes[card.id] = at }
   indexes
@@ -70,10 +100,24 @@ fn still_ids(
   shown_at: Map<CardId, Size>,
   current: [Frozen<Card>],
 ) -> Set<CardId> {
+  proved require has_unique_ids(shown), has_unique_ids(current)
+  proved require every _, at in shown_at { at < shown.size }
+  claim among(shown, result) == among(current, result)
+  claim every id in result { current.any(card => card.id == id) }
+
   var still = Set<CardId>(), next = 0
-  for card in current {
+  for done, card in current {
+    invariant 0 <= next <= shown.size
+    invariant every i in next..shown.size { not still.has(shown[i].id) }
+    invariant every i in done..current.size { not still.has(current[i].id) }
+    invariant every id in still { current.any(each => each.id == id) }
+    invariant among(shown, still) == among(current, still)
+
     if shown_at.get(card.id) is some(at) and at >= next and shown[at] == card {
+      spec earlier = still
       still.add(card.id)
+      proof among_one_more(shown, earlier, still, at)
+      proof among_one_more(current, earlier, still, done)
       next = at + 1
     }
   }
@@ -82,8 +126,40 @@ fn still_ids(
 }
 
 fn placements(current: View, still: Set<CardId>, motion_of: fn(Card) -> Motion) -> List<Placement> {
+  claim every column: Int {
+    put_in(in_column(among(current.cards, still), column), column, result)
+      == in_column(current.cards, column)
+  }
+
+  claim every placement in result {
+    not still.has(placement.card.id) and current.cards.has(placement.card)
+  }
+
+  claim every card in current.cards {
+    still.has(card.id) or result.any(placement => placement.card == card)
+  }
+
   var placed = List<Placement>(), heights = List.filled(current.columns.size, Size(0))
-  for card in current.cards {
+  for done, card in current.cards {
+    invariant heights.size == current.columns.size
+    invariant every column, height in heights {
+      height == in_column(current.cards[..done], column).size
+    }
+
+    invariant every column: Int {
+      put_in(in_column(among(current.cards, still), column), column, placed)
+        == in_column(current.cards[..done], column)
+          + in_column(among(current.cards[done..], still), column)
+    }
+
+    invariant every placement in placed {
+      not still.has(placement.card.id) and current.cards.has(placement.card)
+    }
+
+    invariant every i in 0..done {
+      still.has(current.cards[i].id) or placed.any(placement => placement.card == current.cards[i])
+    }
+
     if not still.has(card.id) {
       placed.push(Placement { motion: motion_of(card.value), card, position: heights[card.column] })
     }
@@ -92,4 +168,27 @@ fn placements(current: View, still: Set<CardId>, motion_of: fn(Card) -> Motion) 
   }
 
   placed
+}
+
+// ## What a viewer does with an update, for the claims
+
+spec fn in_column(cards: [Frozen<Card>], column: Int) -> [Frozen<Card>] {
+  cards.filter(card => card.column == column)
+}
+
+spec fn names(update: Update, id: CardId) -> Bool {
+  update.left.has(id) or update.placed.any(placement => placement.card.id == id)
+}
+
+spec fn take_out(cards: [Frozen<Card>], update: Update) -> [Frozen<Card>] {
+  cards.filter(card => not names(update, card.id))
+}
+
+// Returns none if a position is past the bottom of the column.
+spec fn put_in(cards: [Frozen<Card>], column: Int, placed: [Placement]) -> [Frozen<Card>]? {
+  last = placed.last() else return cards
+  earlier = try put_in(cards, column, placed[..placed.size - 1])
+  if last.card.column != column { return earlier }
+  if last.position > earlier.size { return none }
+  earlier[..last.position] + [last.card] + earlier[last.position..]
 }
