@@ -1,6 +1,9 @@
 // These tests run the real main on a simulated network, disk and clock.
+import random
 import tasks
 import server/scenarios { checkpoint, power_loss, send_sigterm, start, wait, write_bytes }
+import ./model { Model }
+import ./screen { Screen }
 
 with scenarios
 
@@ -185,5 +188,24 @@ test "a shutdown doesn't wait for a viewer" {
     send_sigterm()
     expect checkpoint().at - since.at < 1000
     expect receive("ann") == ["BYE stopping"]
+  })
+}
+
+test "replies and screens agree with a plain model" (seed: Int) {
+  with_server(() => {
+    var rng = random.new(seed), expected = Model()
+    set_up([model.create])
+
+    // Ann makes the requests while she watches bugs, and Bob only watches, with no filter.
+    var ann = Screen(), bob = Screen()
+    expect ann.follow(send("ann", "WATCH t bug")) == ["OK revision=0"]
+    expect bob.follow(send("bob", "WATCH t")) == ["OK revision=0"]
+    for _ in 0..60 {
+      (request, reply) = expected.step(edit rng)
+      expect ann.follow(send("ann", request)) == [reply]
+      expect ann.picture() == expected.picture("bug")
+      expect bob.follow(receive("bob")) == []
+      expect bob.picture() == expected.picture("")
+    }
   })
 }

@@ -1,4 +1,8 @@
+import random
 import ./helpers { send, state_after }
+import ./model { Model }
+import ./replies
+import ./screen { Screen }
 
 // Returns what a viewer of bugs is told after these requests. Cards 1, 3 and 4 are bugs.
 fn told(lines: [Str]) -> List<Text> {
@@ -45,4 +49,24 @@ test "nothing is said about hidden cards" {
 test "a viewer who has fallen behind gets only the outcome" {
   expect told(["MOVE t 1 done", "ADD t todo bug E", "MOVE t 1 todo", "REMOVE t 3", "REMOVE t 5"])
     == ["leave 3", "shift 1 at 1"]
+}
+
+test "a viewer who skips any number of changes ends up with the model's view" (seed: Int) {
+  var rng = random.new(seed), expected = Model(), state = state_after([model.create])
+  var shown = View.blank(), drawn = Screen()
+  for _ in 0..100 {
+    (request, reply) = expected.step(edit rng)
+    expect send(edit state, request) == reply
+    if rng.below(8) > 0 { continue }
+
+    current = state.view("t", "ui")
+    update = update_between(shown, current)
+    heading = "UPDATE revision={current.revision} lines={update.size()}"
+    lines = update.columns.map(column => replies.column(column))
+      + update.left.map(id => replies.leave(id))
+      + update.placed.map(placement => replies.placement(placement, current.columns))
+    expect drawn.follow([heading] + lines) == []
+    expect drawn.picture() == expected.picture("ui")
+    shown = current
+  }
 }
