@@ -1,7 +1,9 @@
 // These tests run the real main on a simulated network, disk and clock.
 import random
 import tasks
-import server/scenarios { checkpoint, power_loss, send_sigterm, start, wait, write_bytes }
+import server/scenarios {
+  checkpoint, power_loss, send_sigterm, set_disk_fault, start, wait, write_bytes,
+}
 import ./model { Model }
 import ./screen { Screen }
 
@@ -206,6 +208,98 @@ test "replies and screens agree with a plain model" (seed: Int) {
       expect ann.picture() == expected.picture("bug")
       expect bob.follow(receive("bob")) == []
       expect bob.picture() == expected.picture("")
+    }
+  })
+}
+
+// What a new viewer sees.
+fn fresh_picture(connection: Str, request: Str) -> List<Text> {
+  var fresh = Screen()
+  _ = fresh.follow(send(connection, request))
+  fresh.picture()
+}
+
+test "when everyone drags at once, each screen ends up as a new viewer's would" {
+  with_server(() => {
+    set_up(bug_board)
+    watches = ["WATCH t", "WATCH t bug", "WATCH t ui"]
+    drags = [
+      "MOVE t 1 todo after=2 before=3 seen=3\nMOVE t 1 doing",
+      "MOVE t 3 todo before=1 seen=3\nLABEL t 2 bug",
+      "MOVE t 3 doing seen=3\nMOVE t 2 todo after=3",
+    ]
+    received = simulate(only: [], () => {
+      tasks.map_index(3, i => send("client-{i}", "{watches[i]}\n{drags[i]}"))
+    })
+
+    for i in 0..3 {
+      var drawn = Screen()
+      expect drawn.follow(received[i] + receive("client-{i}")).size == 3
+      expect drawn.picture() == fresh_picture("newcomer", watches[i])
+    }
+  })
+}
+
+test "a viewer who stops reading delays nobody, and catches up later" {
+  with_server(() => {
+    set_up(["CREATE t todo done"])
+    var drawn = Screen()
+    _ = drawn.follow(send("slow", "WATCH t"))
+
+    // The updates for these are more than the network holds.
+    adds = List.filled(400, "ADD t todo - {"x".repeat(250)}")
+    expect send("owner", adds.join("\n")).count(reply => reply.starts_with("OK")) == 400
+    set_up(["MOVE t 400 todo before=1", "MOVE t 7 done", "REMOVE t 2"])
+
+    backlog = receive("slow")
+    expect backlog.count(line => line.starts_with("UPDATE")) < 400
+    expect drawn.follow(backlog) == []
+    expect drawn.picture() == fresh_picture("newcomer", "WATCH t")
+  })
+}
+
+// ## Failures
+
+test "a move that can't be saved is shown to nobody" {
+  with_server(() => {
+    set_up(bug_board)
+    _ = send("bob", "WATCH t")
+    set_disk_fault(:full)
+    expect send("ann", "MOVE t 1 doing") == ["ERR unsaved"]
+    expect receive("bob") == []
+
+    set_disk_fault(:ok)
+    expect send("ann", "MOVE t 2 doing") == ["OK card=2 column=doing position=0 revision=4"]
+    expect receive("bob") == ["UPDATE revision=4 lines=1", "SHIFT 2 doing 0 ui - Pick colors"]
+  })
+}
+
+test "neither a view nor a refusal tells of a move that's still being saved" {
+  with_server(() => {
+    set_up(bug_board)
+    _ = send("viewer", "WATCH t")
+    set_disk_fault(:slow(3s))
+    expect write_bytes("ann", "MOVE t 1 doing seen=3\n", 500ms).bytes() == ""
+    expect write_bytes("bob", "MOVE t 1 done seen=3\n", 500ms).bytes() == ""
+    expect write_bytes("viewer", "", 500ms).bytes() == ""
+    expect receive("bob") == ["ERR stale card=1 column=doing position=0 revision=4"]
+  })
+}
+
+// This runs many times, each with a different fault: a crash, a power loss, a full disk or a failed
+// sync, at each write and sync in turn.
+test "whatever fails, a card is in one place, and a move that was confirmed or shown is kept" {
+  with_server(() => {
+    set_up(["CREATE t todo done", "ADD t todo - A"])
+    _ = send("bob", "WATCH t")
+    (reply, pushed) = simulate(() => (send("ann", "MOVE t 1 done"), receive("bob")))
+
+    picture = fresh_picture("newcomer", "WATCH t")
+    if picture == ["todo -: ", "done -: 1 - - A"] {
+      expect reply != ["ERR unsaved"]
+    } else {
+      expect picture == ["todo -: 1 - - A", "done -: "]
+      expect not (reply + pushed).any(line => line.starts_with("OK") or line.starts_with("SHIFT"))
     }
   })
 }
