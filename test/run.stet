@@ -1,0 +1,96 @@
+// Runs the built server with the largest board, a crowd on real sockets, and a kill. Tests of
+// behavior, races and failures are in src/main.tests.
+//
+// It starts in an empty folder, with the program's path in PROGRAM and a free port in PORT.
+import exec
+import net
+import settings
+import tasks
+import server/listener
+
+const card_count = 2_000
+const crowd_size = 40
+const doing_limit = 5
+
+fn start_server(port: net.Port) -> exec.Child {
+  program = Env.get("PROGRAM") else panic("PROGRAM isn't set")
+  command = exec.any_program(program, ["--listen", "127.0.0.1:{port}"])
+  :started(server) = exec.start(command, exec.Start { output: :pipe, error: :inherit })
+    else panic("the server didn't start")
+  if Exec.stream(server, :output)?.next() is none { panic("the server didn't start") }
+  server
+}
+
+// Sends the requests one at a time on a new connection, and returns every line that comes back.
+fn converse(port: net.Port, requests: [Text]) -> List<Text> {
+  socket = net.connect("127.0.0.1", port)
+  var connection = listener.wrap_outgoing(socket.id(), 60s), lines = List<Text>()
+  for request in requests {
+    connection.send("{request}\n")
+    loop {
+      line = connection.read_line(4_096).utf8_lossy()
+      lines.push(line)
+      if line.starts_with("OK") or line.starts_with("ERR") { break }
+    }
+  }
+
+  lines
+}
+
+fn count(lines: [Text], prefix: Str) -> Int { lines.count(line => line.starts_with(prefix)) }
+
+fn ensure(holds: Bool, rule: Str) {
+  if not holds { panic("it's not true that {rule}") }
+}
+
+fn fill_board(port: net.Port) {
+  labels = List.filled_by(8, i => "{i}".repeat(32)).join(",")
+  adds = List.filled(card_count + 1, "ADD t todo {labels} {"x".repeat(256)}")
+  _ = converse(port, ["CREATE t todo doing:{doing_limit} done"])
+  replies = converse(port, adds)
+  ensure(count(replies, "OK") == card_count and count(replies, "ERR quota") == 1, "the board fills")
+}
+
+// Everyone watches, drags a card of their own to the limited column, and drags the same last card.
+fn hold_meeting(port: net.Port) {
+  lines = tasks
+    .map_index(crowd_size, i => {
+      converse(port, [
+        "WATCH t",
+        "MOVE t {i + 1} doing",
+        "MOVE t {card_count} done seen={card_count}",
+      ])
+    })
+    .flat_map(each => each)
+
+  ensure(count(lines, "ENTER") == crowd_size * card_count, "everyone sees every card")
+  ensure(count(lines, "ERR full") == crowd_size - doing_limit, "the column fills to its limit")
+  ensure(count(lines, "ERR stale") == crowd_size - 1, "one person gets the last card")
+}
+
+fn edit_board(port: net.Port) {
+  blocks = List.filled_by(32, i => "BLOCK t 100 {101 + i}")
+  others: List<Text> = [
+    "UNBLOCK t 100 101",
+    "REMOVE t 102",
+    "TITLE t 103 Short",
+    "UNLABEL t 104 {"0".repeat(32)}",
+    "LABEL t 104 bug",
+    "LIMIT t done 1",
+  ]
+  ensure(count(converse(port, blocks + others), "ERR") == 0, "a full board can be edited")
+}
+
+fn main() {
+  port = settings.port("PORT") else panic("PORT isn't set")
+  first = start_server(port)
+  fill_board(port)
+  hold_meeting(port)
+  edit_board(port)
+  board = converse(port, ["WATCH t"])
+  _ = exec.stop(first, :kill, 10s)
+
+  second = start_server(port)
+  ensure(converse(port, ["WATCH t"]) == board, "the board survives a kill")
+  ensure(exec.stop(second, :term, 10s) is :exited(0), "the server stops cleanly")
+}
