@@ -63,8 +63,20 @@ pub fn Board.new(take columns: List<Column>) -> Board {
 pub data Location { card: CardId, column: Name, position: Size, revision: Int }
 
 pub fn Board.locate(self, id: CardId) -> Location {
+  claim succeeds == @cards.any(card => card.id == id)
+  claim if succeeds {
+    every card in @cards {
+      if card.id == id {
+        result.column == @columns[card.column].name
+          and @cards.filter(other => other.column == card.column).get(result.position) == card
+      }
+    }
+  }
+
   at = @index_of(id)
   column = @cards[at].column
+  prove @cards == @cards[..at] + @cards[at..]
+  proof filter_join(@cards[..at], @cards[at..], card => card.column == column)
   Location {
     card: id,
     column: @columns[column].name,
