@@ -19,6 +19,8 @@ pub fn Card.drop_blocker(edit self, id: CardId) { @blockers.retain(blocker => bl
 // is shared by all the versions of the board that have it.
 pub type Cards = List<Frozen<Card>>
 
+// ## Terms and lemmas for claims
+
 pub spec fn has_unique_ids(cards: [Frozen<Card>]) -> Bool {
   every i in 0..cards.size {
     every j in 0..i { cards[i].id != cards[j].id }
@@ -45,12 +47,6 @@ pub spec fn all_but(cards: [Frozen<Card>], id: CardId) -> [Frozen<Card>] {
 pub proof fn all_but_skips(cards: [Frozen<Card>], at: Int) {
   require 0 <= at < cards.size
   claim all_but(cards, cards[at].id) == all_but(cards[..at] + cards[at + 1..], cards[at].id)
-
-  spec id = cards[at].id
-  prove cards == cards[..at] + [cards[at]] + cards[at + 1..]
-  filter_join(cards[..at] + [cards[at]], cards[at + 1..], card => card.id != id)
-  filter_join(cards[..at], [cards[at]], card => card.id != id)
-  filter_join(cards[..at], cards[at + 1..], card => card.id != id)
 }
 
 pub proof fn removal_keeps_order(
@@ -71,9 +67,5 @@ pub proof fn removal_keeps_order(
       and upper != cards[at].id
       and lower != cards[at].id {
     is_above(others, column, upper, lower)
-  }
-
-  prove every i in 0..cards.size {
-    i == at or cards[i] == others[if i < at { i } else { i - 1 }]
   }
 }

@@ -21,18 +21,8 @@ pub fn drop_card(edit cards: Cards, take dragged: Card, gap: Gap) -> Size {
     is_above(cards, column, gap.after, id) and is_above(cards, column, id, gap.before)
   }
 
-  spec others = cards
   to = choose_spot(cards, dragged.column, gap)
   cards.insert(to, Frozen.of(dragged))
-  prove is_at(cards, to, column, id)
-  prove every i in 0..to {
-    is_at(others, i, column, gap.after) == is_at(cards, i, column, gap.after)
-  }
-
-  prove every j in to..others.size {
-    is_at(others, j, column, gap.before) == is_at(cards, j + 1, column, gap.before)
-  }
-
   to
 }
 

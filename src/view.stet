@@ -107,10 +107,9 @@ fn still_ids(
 
   var still = Set<CardId>(), next = 0
   for done, card in current {
-    invariant 0 <= next <= shown.size
     invariant every i in next..shown.size { not still.has(shown[i].id) }
-    invariant every i in done..current.size { not still.has(current[i].id) }
-    invariant every id in still { current.any(each => each.id == id) }
+
+    // Each card that's added comes after the earlier ones in both views.
     invariant among(shown, still) == among(current, still)
 
     if shown_at.get(card.id) is some(at) and at >= next and shown[at] == card {

@@ -13,13 +13,10 @@ proof fn among_one_more(cards: [Frozen<Card>], ids: Set<CardId>, more: Set<CardI
 
   prove cards == cards[..at] + [cards[at]] + cards[at + 1..]
 
-  filter_join(cards[..at] + [cards[at]], cards[at + 1..], card => more.has(card.id))
   filter_join(cards[..at], [cards[at]], card => more.has(card.id))
   filter_none(cards[at + 1..], card => more.has(card.id))
   filter_same(cards[..at], card => more.has(card.id), card => ids.has(card.id))
   prove cards == cards[..at] + cards[at..]
-  filter_join(cards[..at], cards[at..], card => ids.has(card.id))
-  filter_none(cards[at..], card => ids.has(card.id))
 }
 
 proof fn leaves_still_cards(
