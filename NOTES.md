@@ -21,3 +21,15 @@ SPEC.md is a short brief. These are the guesses that its owner is likeliest to w
    that order.
 6. A refused move changes nothing, and tells me where the card really is.
 7. A change that was confirmed, or shown to anyone, survives a crash.
+
+## Other rules that a user would notice
+- If a move has several things wrong with it, the reason is the first of `stale`, `blocked`, `needed`
+  and `full`.
+- A card's number is never used again on its board.
+- Adding a label or a blocker that's already there succeeds, and so does removing one that isn't.
+- A card that's dragged gets a `SHIFT` even if it ends up in the same place in your view.
+- A card's blockers are listed by number even if your view hides them.
+- A title can't be blank, or hold a control character or a mark that changes the direction of text.
+- A line may have 4,096 bytes. An empty one isn't a request, so it closes the connection.
+- A connection that isn't watching is closed after 10 minutes of silence. A viewer may stay silent, but
+  is dropped if an update has been stuck unread for a minute.

@@ -1,2 +1,133 @@
 # Team Card Board
-A TCP server for teams' task boards. NOTES.md has its rules.
+A TCP server for teams' task boards. It settles drags that happen at the same time, enforces column
+limits and blockers, and keeps each person's filtered view current. Boards are saved on disk.
+
+    stet build
+    tmp/main --listen 127.0.0.1:7400 --data data
+
+There's no sign-in or encryption, so listen only where everyone who can connect may edit every board.
+
+## A session
+Connect with any line client, such as `nc 127.0.0.1 7400`, and type the lines that are marked `>`.
+
+    > CREATE web todo doing:1 done
+    OK revision=0
+    > ADD web todo bug Fix login
+    OK card=1 column=todo position=0 revision=1
+    > ADD web doing ui Pick colors
+    OK card=2 column=doing position=0 revision=2
+    > ADD web todo bug,ui Fix menu
+    OK card=3 column=todo position=1 revision=3
+    > WATCH web bug
+    VIEW revision=3 lines=5
+    COLUMN todo -
+    COLUMN doing 1
+    COLUMN done -
+    ENTER 1 todo 0 bug - Fix login
+    ENTER 3 todo 1 bug,ui - Fix menu
+    OK revision=3
+    > MOVE web 3 todo before=1 seen=3
+    UPDATE revision=4 lines=1
+    SHIFT 3 todo 0 bug,ui - Fix menu
+    OK card=3 column=todo position=0 revision=4
+    > MOVE web 1 doing seen=4
+    ERR full card=1 column=todo position=1 revision=4
+
+## Requests
+A request is a line of UTF-8, with one space between words. Each gets one `OK` or `ERR` line, in order.
+
+| Request | What it does |
+|-|-|
+| `CREATE board column[:limit] …` | Creates a board with 2 to 32 columns. Cards in the last one are finished. |
+| `LIMIT board column limit` | Changes a column's limit. `-` is no limit. |
+| `ADD board column labels title` | Adds a card at the bottom. `labels` is like `bug,ui`, or `-` for none. |
+| `MOVE board card column [after=card] [before=card] [seen=revision]` | Moves a card. |
+| `REMOVE board card` | Removes a card, which then blocks no others. |
+| `TITLE board card title` | Changes a title. |
+| `LABEL board card label`, `UNLABEL board card label` | Adds or removes a label. |
+| `BLOCK board card blocker`, `UNBLOCK board card blocker` | Says whether `blocker` has to be finished before `card`. |
+| `WATCH board [label]` | Sends the board, or its cards with that label, and keeps that view current. It replaces the connection's last `WATCH`. |
+
+A name has up to 32 of `a-z`, `0-9`, `_` and `-`, and doesn't begin with `-`. A title has up to 256
+bytes. The server holds 10,000 boards of 2,000 cards, and a card has up to 8 labels and 32 blockers.
+
+Each change raises its board's *revision* by one. `ADD` and `MOVE` reply with where the card is, and
+so does a `MOVE` that's refused as `stale`, `blocked`, `needed`, `full` or `no_column`. That position
+is on the full board, and 0 is the top.
+
+| `ERR` | Why |
+|-|-|
+| `stale` | The card was moved after the revision in `seen`, or the board hasn't reached that revision. |
+| `blocked` | A finished card would have an unfinished blocker. |
+| `needed` | The card can't be reopened, because it blocks a finished card. |
+| `full` | The column would be over its limit. Cards that your view hides count too. |
+| `cycle` | The card would block itself, directly or through others. |
+| `no_board`, `no_column`, `no_card`, `exists` | The request names something that's missing, or a board that's already there. |
+| `quota` | It would go over one of the counts above. |
+| `bad`, `unknown` | The arguments are malformed, or it isn't a request. `unknown` closes the connection. |
+| `unsaved`, `unsure` | Saving failed, as on a full disk. After `unsure`, or no reply at all, look at the board before you try again. |
+
+Before it hangs up, the server may send `BYE` and `busy`, `stopping`, `idle` or `too_long`.
+
+## Where a card lands
+`after` and `before` are the cards above and below the gap on your screen. `seen` is the revision that
+your screen showed when the drag began. Send it, or you may undo a move that you never saw.
+
+A neighbor is ignored if it's no longer in that column.
+- With both left, the card lands right below `after`. But if they've crossed, or `after` was moved
+  since `seen`, it lands next to whichever has been still for longer.
+- With one left, it lands next to that one.
+- With neither, it goes to the top if you sent only `before`, and otherwise to the bottom.
+
+A move is refused only if it's stale, or if it changes the card's column and is `blocked`, `needed` or
+`full`.
+
+## Following a view
+`VIEW revision=R lines=N` starts an empty screen, and `UPDATE revision=R lines=N` changes it. N of
+these lines follow each:
+
+    COLUMN name limit                                 a column, or its new limit
+    LEAVE card                                        it's no longer in your view
+    ENTER card column position labels blockers title  it's new to your view
+    SHIFT card column position labels blockers title  someone moved it
+    EDIT card column position labels blockers title   its title, labels or blockers changed
+
+First take out every card that the N lines name. Then put in each `ENTER`, `SHIFT` and `EDIT`, in
+order, at its position. These positions count only the cards in your view.
+
+An update can arrive at any time between replies, and your view is brought up to date before each
+reply. Changes to hidden cards send nothing. If you fall behind, one update covers all that you missed.
+
+## What's proved
+For every board, whatever has been done to it:
+- Every card is in exactly one column, no column is over its limit, and no card is finished while a
+  card that blocks it is unfinished.
+- A move puts its card in the column that was asked for. It keeps that card's title, labels and
+  blockers, and it loses, changes and reorders no other card.
+- The card lands between its two neighbors, if both are still in that column and in that order.
+- A move of an existing card to an existing column is refused exactly when it's stale, or would break a
+  limit or a blocker. A refused move changes nothing.
+- The column and position that are looked up for a reply are the card's true ones.
+- A view is the full board with the other cards removed. From any earlier view, following the update
+  gives exactly the current view's cards, in order, and it carries no card that the view hides.
+
+## What's only tested
+- Reading requests, writing replies and updates as text, and sending each update when it's due.
+- The exact spot where a card lands, which reason a refusal gives, whether an update says `ENTER`,
+  `SHIFT` or `EDIT`, and its `COLUMN` lines.
+- That the commands other than `MOVE` do what they say, and that blockers form no cycle.
+- That a change which was confirmed or shown survives a crash, a power loss or a failing disk.
+
+The tests compare the server with a plain model, and run it with racing clients and simulated faults.
+One rule is checked on every save: a board that changes gets a higher revision, so viewers notice.
+
+## Limits of the design
+A board is saved and compared whole. On a test machine, a move took about 1 ms with 200 cards and 20
+viewers. With 2,000 cards it took 10 to 15 ms, and about 200 ms if 500 people were watching.
+
+A board's columns are fixed when it's created, and a board can't be removed.
+
+## The code
+In src/, **board** has the rules, with **placement** and **blockers**, and **view** works out updates.
+**protocol** parses requests, **commands** carries them out on the stored **state**, and **replies**
+words the answers. **talk** handles a connection, and **viewer** keeps its view current.
