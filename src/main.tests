@@ -45,8 +45,9 @@ test "a board needs 2 to 32 columns, each with its own name" {
 }
 
 test "a line that isn't a command closes the connection, and the lines after it aren't run" {
+  line = each("HELLO", "")
   with_server(() => {
-    reply = write_bytes("stranger", "HELLO\nCREATE team todo done\n", 1s)
+    reply = write_bytes("stranger", "{line}\nCREATE team todo done\n", 1s)
     expect reply.bytes() == "ERR unknown\n"
     expect reply.is_closed()
     expect send("ann", "CREATE team todo done") == ["OK revision=0"]
@@ -66,6 +67,32 @@ test "a client is told why the server hangs up" {
     send_sigterm()
     expect since.exit_codes() == [0]
     expect receive("ann") == ["BYE stopping"]
+  })
+}
+
+// Returns a valid request of this many bytes. A number may begin with any number of zeros.
+fn padded_request(size: Int) -> Text { "LIMIT t todo ".pad_end(size - 1, '0') + "5" }
+
+test "a line may have 4,096 bytes and no more, whether or not its sender is watching" {
+  (ending, is_watching) = (each("\n", "\r\n"), each(false, true))
+  with_server(() => {
+    set_up(["CREATE t todo done"])
+    if is_watching { _ = send("ann", "WATCH t") }
+    expect exchange("ann", padded_request(4_096) + ending).last() == "OK revision=1"
+
+    reply = write_bytes("ann", padded_request(4_097) + ending, 5s)
+    expect reply.bytes() == "BYE too_long\n" and reply.is_closed()
+    expect send("bob", "WATCH t")[..2] == ["VIEW revision=1 lines=2", "COLUMN todo 5"]
+  })
+}
+
+test "a connection may be silent for 10 minutes" {
+  with_server(() => {
+    expect send("quiet", "CREATE t todo done") == ["OK revision=0"]
+    wait(9m + 45s)
+    expect receive("quiet") == []
+    wait(15s)
+    expect receive("quiet") == ["BYE idle"]
   })
 }
 
@@ -240,21 +267,38 @@ test "when everyone drags at once, each screen ends up as a new viewer's would" 
   })
 }
 
+// Has "slow" watch a board, and adds more cards than the network holds updates for. Returns what
+// "slow" read before it stopped.
+fn jam_viewer() -> List<Text> {
+  set_up(["CREATE t todo done"])
+  view = send("slow", "WATCH t")
+  adds = List.filled(400, "ADD t todo - {"x".repeat(250)}")
+  expect send("owner", adds.join("\n")).count(reply => reply.starts_with("OK")) == 400
+  view
+}
+
 test "a viewer who stops reading delays nobody, and catches up later" {
   with_server(() => {
-    set_up(["CREATE t todo done"])
     var drawn = Screen()
-    _ = drawn.follow(send("slow", "WATCH t"))
-
-    // The updates for these are more than the network holds.
-    adds = List.filled(400, "ADD t todo - {"x".repeat(250)}")
-    expect send("owner", adds.join("\n")).count(reply => reply.starts_with("OK")) == 400
+    _ = drawn.follow(jam_viewer())
     set_up(["MOVE t 400 todo before=1", "MOVE t 7 done", "REMOVE t 2"])
 
     backlog = receive("slow")
     expect backlog.count(line => line.starts_with("UPDATE")) < 400
     expect drawn.follow(backlog) == []
     expect drawn.picture() == fresh_picture("newcomer", "WATCH t")
+  })
+}
+
+test "a viewer is dropped once an update has been stuck unread for a minute, and no sooner" {
+  (pause, is_dropped) = each((55s, false), (65s, true))
+  with_server(() => {
+    _ = jam_viewer()
+    wait(pause)
+    backlog = write_bytes("slow", "", 5s)
+    expect backlog.is_closed() == is_dropped
+    expect backlog.bytes().contains("ENTER 400 ") != is_dropped
+    expect send("owner", "MOVE t 1 done") == ["OK card=1 column=done position=0 revision=401"]
   })
 }
 

@@ -1,5 +1,5 @@
-// Runs the built server with the largest board, a crowd on real sockets, and a kill. Tests of
-// behavior, races and failures are in src/main.tests.
+// Runs the built server with the largest board, a crowd on real sockets, a kill, and more clients
+// than it has room for. Tests of behavior, races and failures are in src/main.tests.
 //
 // It starts in an empty folder, with the program's path in PROGRAM and a free port in PORT.
 import exec
@@ -11,10 +11,19 @@ import server/listener
 const card_count = 2_000
 const crowd_size = 40
 const doing_limit = 5
+const few_files = 64
 
-fn start_server(port: net.Port) -> exec.Child {
+// The server takes as many clients as it has files for.
+fn start_server(port: net.Port, max_files: Int = 256) -> exec.Child {
   program = Env.get("PROGRAM") else panic("PROGRAM isn't set")
-  command = exec.any_program(program, ["--listen", "127.0.0.1:{port}"])
+  script = `ulimit -n "$1" && exec "$0" --listen "$2"`
+  command = exec.any_program("/bin/sh", [
+    "-c",
+    script,
+    copy Str(program),
+    "{max_files}",
+    "127.0.0.1:{port}",
+  ])
   :started(server) = exec.start(command, exec.Start { output: :pipe, error: :inherit })
     else panic("the server didn't start")
   if Exec.stream(server, :output)?.next() is none { panic("the server didn't start") }
@@ -81,6 +90,36 @@ fn edit_board(port: net.Port) {
   ensure(count(converse(port, blocks + others), "ERR") == 0, "a full board can be edited")
 }
 
+fn ask(socket: net.Conn, request: Str) -> Text {
+  var connection = listener.wrap_outgoing(socket.id(), 60s)
+  connection.send("{request}\n")
+  connection.read_line(4_096).utf8_lossy()
+}
+
+// Clients connect and stay, until one is turned away.
+fn fill_server(port: net.Port) {
+  var admitted = List<net.Conn>()
+  loop {
+    ensure(admitted.size < few_files, "the server fills")
+    socket = net.connect("127.0.0.1", port)
+    reply = ask(socket, "CREATE b{admitted.size} todo done")
+    if reply == "BYE busy" { break }
+    ensure(reply == "OK revision=0", "a client is served or told that the server is busy")
+    admitted.push(socket)
+  }
+
+  turned_away = admitted.size
+  ensure(turned_away >= few_files / 2, "most of the files are for clients")
+  for socket in admitted {
+    reply = ask(socket, "WATCH b{turned_away}")
+    ensure(reply == "ERR no_board", "earlier clients stay, and the last one's request wasn't run")
+  }
+
+  admitted.clear()
+  _ = tasks.sleep(1s)
+  ensure(converse(port, ["CREATE late todo done"]) == ["OK revision=0"], "there's room again")
+}
+
 fn main() {
   port = settings.port("PORT") else panic("PORT isn't set")
   first = start_server(port)
@@ -93,4 +132,8 @@ fn main() {
   second = start_server(port)
   ensure(converse(port, ["WATCH t"]) == board, "the board survives a kill")
   ensure(exec.stop(second, :term, 10s) is :exited(0), "the server stops cleanly")
+
+  third = start_server(port, few_files)
+  fill_server(port)
+  ensure(exec.stop(third, :term, 10s) is :exited(0), "the server stops cleanly")
 }
