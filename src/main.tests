@@ -222,8 +222,8 @@ test "a shutdown doesn't wait for a viewer" {
 
 test "replies and screens agree with a plain model" (seed: Int) {
   with_server(() => {
-    var rng = random.new(seed), expected = Model()
-    set_up([model.create])
+    var rng = random.new(seed), expected = Model("t")
+    set_up([expected.create()])
 
     // Ann makes the requests while she watches bugs, and Bob only watches, with no filter.
     var ann = Screen(), bob = Screen()
@@ -244,6 +244,40 @@ fn fresh_picture(connection: Str, request: Str) -> List<Text> {
   var fresh = Screen()
   _ = fresh.follow(send(connection, request))
   fresh.picture()
+}
+
+// The boards have the same columns and card numbers, so a request would make sense on either.
+test "two boards each follow their own model, and come back from a power failure" (seed: Int) {
+  with_server(() => {
+    boards: List<Text> = ["t", "tt"]
+    var rng = random.new(seed), models = boards.map(board => Model(board))
+    var screens = [Screen(), Screen()]
+    for i, board in boards {
+      set_up([models[i].create()])
+      expect screens[i].follow(send(board, "WATCH {board}")) == ["OK revision=0"]
+    }
+
+    for _ in 0..60 {
+      // The sender may be watching the other board.
+      (target, sender) = (rng.below(2), rng.below(2))
+      (request, reply) = models[target].step(edit rng)
+      expect screens[sender].follow(send(boards[sender], request)) == [reply]
+      expect screens[1 - sender].follow(receive(boards[1 - sender])) == []
+      for i in 0..2 { expect screens[i].picture() == models[i].picture("") }
+    }
+
+    power_loss()
+    start([])
+    for i, board in boards {
+      expect fresh_picture("newcomer-{board}", "WATCH {board}") == models[i].picture("")
+
+      // Later replies depend on what no view shows, such as when each card was last moved.
+      for _ in 0..15 {
+        (request, reply) = models[i].step(edit rng)
+        expect send("returner", request) == [reply]
+      }
+    }
+  })
 }
 
 test "when everyone drags at once, each screen ends up as a new viewer's would" {

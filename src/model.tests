@@ -8,6 +8,7 @@ const done = 2
 data Note { title: Text, labels: List<Text>, blockers: List<Int> = [], moved: Int }
 
 pub type Model {
+  board: Text,
   columns: List<List<Int>> = [[], [], []],
   limits: List<Int?> = [none, 2, none],
   notes: Map<Int, Note> = Map(),
@@ -15,28 +16,35 @@ pub type Model {
   revision: Int = 0,
 }
 
-pub const create = "CREATE t todo doing:2 done"
+pub fn Model.new(board: Str) -> Model { Model { board } }
 
-pub fn Model.new() -> Model { Model {} }
+// The request that creates its board.
+pub fn Model.create(self) -> Text { "CREATE {@board} todo doing:2 done" }
 
 // Makes up a request and carries it out. Returns it, and the reply that it should get.
 pub fn Model.step(edit self, edit rng: random.Rng) -> (Text, Text) {
   (id, other) = (@some_card(edit rng), @some_card(edit rng))
   (column, label) = (rng.below(3), labels[rng.below(2)])
   match if @notes.size < 4 { 0 } else { rng.below(20) } {
-    0 | 1 => ("ADD t {names[column]} {label} New", @add(column, label))
-    2 => ("REMOVE t {id}", @remove(id))
-    3 => ("TITLE t {id} For {other}", @change(id, note => { note.title = "For {other}" }))
-    4 => ("LABEL t {id} {label}", @change(id, note => { note.labels.push_unique(label) }))
-    5 => ("UNLABEL t {id} {label}", @change(id, note => note.labels.retain(it => it != label)))
-    6 => ("UNBLOCK t {id} {other}", @change(id, note => note.blockers.retain(it => it != other)))
-    7 | 8 | 9 => ("BLOCK t {id} {other}", @block(id, other))
+    0 | 1 => ("ADD {@board} {names[column]} {label} New", @add(column, label))
+    2 => ("REMOVE {@board} {id}", @remove(id))
+    3 => ("TITLE {@board} {id} For {other}", @change(id, note => { note.title = "For {other}" }))
+    4 => ("LABEL {@board} {id} {label}", @change(id, note => { note.labels.push_unique(label) }))
+    5 => (
+      "UNLABEL {@board} {id} {label}",
+      @change(id, note => note.labels.retain(it => it != label)),
+    )
+    6 => (
+      "UNBLOCK {@board} {id} {other}",
+      @change(id, note => note.blockers.retain(it => it != other)),
+    )
+    7 | 8 | 9 => ("BLOCK {@board} {id} {other}", @block(id, other))
     10 => {
-      limit = 1 + rng.below(6)
-      ("LIMIT t {names[column]} {limit}", @set_limit(column, limit))
+      limit: Int? = if rng.below(6) == 0 { none } else { rng.below(7) }
+      ("LIMIT {@board} {names[column]} {limit_text(limit)}", @set_limit(column, limit))
     }
     else => {
-      var request = "MOVE t {id} {names[column]}"
+      var request = "MOVE {@board} {id} {names[column]}"
       after = sometimes(edit rng, edit request, "after", other)
       neighbor = @some_card(edit rng)
       recent = max(@revision - rng.below(4), 0)
@@ -100,8 +108,8 @@ fn Model.change(edit self, id: Int, make_edit: fn(edit Note)) -> Text {
   @ok()
 }
 
-fn Model.set_limit(edit self, column: Int, limit: Int) -> Text {
-  if @columns[column].size > limit { return "ERR full" }
+fn Model.set_limit(edit self, column: Int, limit: Int?) -> Text {
+  if limit is some(most) and @columns[column].size > most { return "ERR full" }
   @limits[column] = limit
   @ok()
 }
@@ -152,7 +160,7 @@ fn Model.spot(self, cards: [Int], after: Int?, before: Int?, seen: Int?) -> Int 
 pub fn Model.picture(self, label: Str) -> List<Text> {
   List.filled_by(3, column => {
     shown = @columns[column].filter(id => label == "" or @note(id).labels.has(label))
-    limit: Text = if @limits[column] is some(most) { "{most}" } else { "-" }
+    limit = limit_text(@limits[column])
     "{names[column]} {limit}: {shown.map(id => @describe(id)).join("; ")}"
   })
 }
@@ -160,6 +168,10 @@ pub fn Model.picture(self, label: Str) -> List<Text> {
 fn Model.describe(self, id: Int) -> Text {
   note = @note(id)
   "{id} {listing(note.labels)} {listing(note.blockers.map(it => "{it}"))} {note.title}"
+}
+
+fn limit_text(limit: Int?) -> Text {
+  if limit is some(most) { "{most}" } else { "-" }
 }
 
 fn listing(items: [Text]) -> Text {

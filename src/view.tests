@@ -52,7 +52,7 @@ test "a viewer who has fallen behind gets only the outcome" {
 }
 
 test "a viewer who skips any number of changes ends up with the model's view" (seed: Int) {
-  var rng = random.new(seed), expected = Model(), state = state_after([model.create])
+  var rng = random.new(seed), expected = Model("t"), state = state_after([expected.create()])
   var shown = View.blank(), drawn = Screen()
   for _ in 0..100 {
     (request, reply) = expected.step(edit rng)
