@@ -1,7 +1,9 @@
 // One board, and the rules for changing it. Other modules can't write its fields.
 import server/store
 import ./blockers
-import ./card { Card, CardId, Cards, all_but, has_unique_ids, is_above }
+import ./card {
+  Card, CardId, Cards, all_but, has_unique_ids, is_above, is_edited, same_places, with_one,
+}
 import ./placement { Gap }
 import ./refusal { Refusal }
 import ./words { Name, Title }
@@ -46,6 +48,22 @@ pub type Board {
       }
     }
   }
+
+  // The claims below cover each method that changes a board, including any that's added later.
+
+  // **Revisions.** A change raises the revision by exactly one, and a refusal changes nothing.
+  claim every method {
+    if succeeds { @revision == old @revision + 1 } else { identical(self, old self) }
+  }
+
+  // **No lost cards.** Only these three add, lose, move or reorder a card.
+  claim every method except [add, remove, move] { same_places(@cards, old @cards) }
+
+  // Nothing else touches the columns or their limits.
+  claim every method except [set_limit] { @columns == old @columns }
+
+  // Numbers that have been used stay used.
+  claim every method { @cards_added >= old @cards_added }
 
 pub Board is store.Row
 
@@ -103,6 +121,12 @@ fn Board.is_full(self, column: Size) -> Bool {
 // ## Columns
 
 pub fn Board.set_limit(edit self, column_name: Name, limit: Size?) {
+  claim @cards == old @cards
+  claim if succeeds {
+    spec column = (old self).column_named(column_name)
+    @columns == (old @columns).with_item_at(column, Column { name: column_name, limit })
+  }
+
   column = @column_named(column_name)
   if limit is some(most) and @cards.count(card => card.column == column) > most {
     fail Refusal.full
@@ -116,6 +140,21 @@ pub fn Board.set_limit(edit self, column_name: Name, limit: Size?) {
 
 // Adds a card at the bottom of a column.
 pub fn Board.add(edit self, column_name: Name, title: Title, labels: [Name]) -> CardId {
+  // The new card goes after all the others, which stay as they were.
+  claim if succeeds {
+    @cards.last() is some(card)
+      and @cards == old @cards + [card]
+      and card.id == result
+      and @columns[card.column].name == column_name
+      and card.title == title
+      and (every label: Name { card.labels.has(label) == labels.has(label) })
+      and card.blockers.is_empty()
+      and card.placed_at == @revision
+  }
+
+  // Its number has never been used on this board.
+  claim if succeeds { old @cards_added < Int(result) <= @cards_added }
+
   column = @column_named(column_name)
   distinct_labels = Set.of(labels).keys()
   if @cards.size >= max_cards or distinct_labels.size > max_labels { fail Refusal.quota }
@@ -130,20 +169,42 @@ pub fn Board.add(edit self, column_name: Name, title: Title, labels: [Name]) -> 
 
 // Removes a card, which then blocks no others.
 pub fn Board.remove(edit self, id: CardId) {
-  _ = @cards.remove(@index_of(id))
+  // The others stay in their order, and lose nothing but this blocker.
+  claim if succeeds {
+    spec others = all_but(old @cards, id)
+    @cards.size == others.size
+      and every i, was in others { @cards[i].value == was.without_blocker(id) }
+  }
+
+  at = @index_of(id)
+  proof card.all_but_one(@cards, at)
+  _ = @cards.remove(at)
   @revision += 1
-  for edit card in @cards {
+  spec kept = @cards
+  for done, edit card in @cards {
+    invariant @cards.size == kept.size and every i, was in kept {
+      @cards[i].value == if i < done { was.without_blocker(id) } else { was.value }
+    }
+
     if card.blockers.has(id) { card.edit_value(blocked => blocked.drop_blocker(id)) }
   }
 }
 
 pub fn Board.set_title(edit self, id: CardId, title: Title) {
+  claim if succeeds {
+    is_edited(@cards, old @cards, id, card => Card { ..card, title })
+  }
+
   at = @index_of(id)
   @revision += 1
   @cards[at].edit_value(card => { card.title = title })
 }
 
 pub fn Board.label(edit self, id: CardId, label: Name) {
+  claim if succeeds {
+    is_edited(@cards, old @cards, id, card => Card { ..card, labels: with_one(card.labels, label) })
+  }
+
   at = @index_of(id)
   var card = @cards[at].value
   card.labels.push_unique(label)
@@ -154,6 +215,13 @@ pub fn Board.label(edit self, id: CardId, label: Name) {
 }
 
 pub fn Board.unlabel(edit self, id: CardId, label: Name) {
+  claim if succeeds {
+    is_edited(@cards, old @cards, id, card => Card {
+      ..card,
+      labels: card.labels.filter(each => each != label),
+    })
+  }
+
   at = @index_of(id)
   @revision += 1
   @cards[at].edit_value(card => card.labels.retain(each => each != label))
@@ -162,8 +230,6 @@ pub fn Board.unlabel(edit self, id: CardId, label: Name) {
 // ## Moves
 
 pub fn Board.move(edit self, id: CardId, column_name: Name, gap: Gap) {
-  claim if fails { identical(self, old self) }
-
   // No other card is lost, copied, changed or reordered.
   claim all_but(@cards, id) == all_but(old @cards, id)
 
@@ -172,7 +238,6 @@ pub fn Board.move(edit self, id: CardId, column_name: Name, gap: Gap) {
     any card in @cards { card.id == id and @columns[card.column].name == column_name }
   }
 
-  claim @columns == old @columns
   claim every was in old @cards {
     every now in @cards {
       was.id != now.id
@@ -258,6 +323,13 @@ pub fn Board.block(edit self, id: CardId, blocker: CardId) {
     any card in @cards { card.id == id and card.blockers.has(blocker) }
   }
 
+  claim if succeeds {
+    is_edited(@cards, old @cards, id, card => Card {
+      ..card,
+      blockers: with_one(card.blockers, blocker),
+    })
+  }
+
   at = @index_of(id)
   blocker_is_finished = @cards[@index_of(blocker)].column == @done()
   var card = @cards[at].value
@@ -271,6 +343,10 @@ pub fn Board.block(edit self, id: CardId, blocker: CardId) {
 }
 
 pub fn Board.unblock(edit self, id: CardId, blocker: CardId) {
+  claim if succeeds {
+    is_edited(@cards, old @cards, id, card => card.without_blocker(blocker))
+  }
+
   at = @index_of(id)
   @revision += 1
   @cards[at].edit_value(card => card.drop_blocker(blocker))

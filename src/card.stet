@@ -40,6 +40,33 @@ pub spec fn is_at(cards: [Frozen<Card>], at: Int, column: Int, id: CardId?) -> B
   0 <= at < cards.size and cards[at].id == id and cards[at].column == column
 }
 
+// Whether these are the same cards in the same places, whatever their titles, labels and blockers.
+pub spec fn same_places(now: [Frozen<Card>], was: [Frozen<Card>]) -> Bool {
+  now.size == was.size and every at, card in now {
+    card.id == was[at].id and card.column == was[at].column and card.placed_at == was[at].placed_at
+  }
+}
+
+// Whether the only difference is that this card has been replaced by what `edited` makes of it.
+pub spec fn is_edited(
+  now: [Frozen<Card>],
+  was: [Frozen<Card>],
+  id: CardId,
+  edited: fn(Card) -> Card,
+) -> Bool {
+  now.size == was.size and every at, card in was {
+    now[at].value == if card.id == id { edited(card.value) } else { card.value }
+  }
+}
+
+pub spec fn Card.without_blocker(self, id: CardId) -> Card {
+  Card { ..self, blockers: @blockers.filter(blocker => blocker != id) }
+}
+
+pub spec fn with_one<T: Exact>(items: [T], item: T) -> [T] {
+  if items.has(item) { items } else { items + [item] }
+}
+
 pub spec fn all_but(cards: [Frozen<Card>], id: CardId) -> [Frozen<Card>] {
   cards.filter(card => card.id != id)
 }
@@ -47,6 +74,14 @@ pub spec fn all_but(cards: [Frozen<Card>], id: CardId) -> [Frozen<Card>] {
 pub proof fn all_but_skips(cards: [Frozen<Card>], at: Int) {
   require 0 <= at < cards.size
   claim all_but(cards, cards[at].id) == all_but(cards[..at] + cards[at + 1..], cards[at].id)
+}
+
+pub proof fn all_but_one(cards: [Frozen<Card>], at: Int) {
+  require has_unique_ids(cards), 0 <= at < cards.size
+  claim all_but(cards, cards[at].id) == cards[..at] + cards[at + 1..]
+
+  all_but_skips(cards, at)
+  filter_all(cards[..at] + cards[at + 1..], card => card.id != cards[at].id)
 }
 
 pub proof fn removal_keeps_order(
