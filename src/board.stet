@@ -2,14 +2,14 @@
 import server/store
 import ./blockers
 import ./card {
-  Card, CardId, Cards, all_but, has_unique_ids, is_above, is_edited, same_places, with_one,
+  Card, CardId, Cards, all_but, has_card, has_unique_ids, is_above, is_edited, max_cards,
+  same_places, with_one,
 }
 import ./placement { Gap }
 import ./refusal { Refusal }
 import ./words { Name, Title }
 
 const max_columns = 32
-const max_cards = 2_000
 const max_labels = 8
 const max_blockers = 32
 
@@ -23,11 +23,24 @@ pub type Board {
 }
   claim 2 <= @columns.size <= max_columns
   claim @cards.size <= max_cards
+  claim every card in @cards {
+    card.labels.size <= max_labels and card.blockers.size <= max_blockers
+  }
+
+  // A name means one column.
+  // allow(slow-guard): a board has at most `max_columns` columns
+  claim has_unique_names(@columns)
+
+  // Someone who has seen the latest revision has seen every move.
+  claim every card in @cards { card.placed_at <= @revision }
 
   // A new card's number isn't in use, even as a blocker.
   claim every card in @cards {
     Int(card.id) <= @cards_added and card.blockers.all(id => Int(id) <= @cards_added)
   }
+
+  // Each blocker is a card on this board.
+  claim blockers.are_all_present(@cards)
 
   // **One column.** Every card is in exactly one column.
   // allow(slow-guard): a board has at most `max_cards` cards
@@ -73,6 +86,12 @@ pub fn Board.new(take columns: List<Column>) -> Board {
   names = Set.of(columns.map(column => column.name))
   if columns.size < 2 or names.size != columns.size { fail Refusal.bad }
   Board { columns }
+}
+
+spec fn has_unique_names(columns: [Column]) -> Bool {
+  every i in 0..columns.size {
+    every j in 0..i { columns[i].name != columns[j].name }
+  }
 }
 
 // ## Finding things
@@ -178,9 +197,14 @@ pub fn Board.remove(edit self, id: CardId) {
 
   at = @index_of(id)
   proof card.all_but_one(@cards, at)
+  proof card.removal_keeps_others(@cards, at)
   _ = @cards.remove(at)
   @revision += 1
   spec kept = @cards
+  prove every card in kept {
+    every blocker in card.blockers { blocker == id or has_card(kept, blocker) }
+  }
+
   for done, edit card in @cards {
     invariant @cards.size == kept.size and every i, was in kept {
       @cards[i].value == if i < done { was.without_blocker(id) } else { was.value }
@@ -188,6 +212,9 @@ pub fn Board.remove(edit self, id: CardId) {
 
     if card.blockers.has(id) { card.edit_value(blocked => blocked.drop_blocker(id)) }
   }
+
+  prove every other: CardId { has_card(@cards, other) == has_card(kept, other) }
+  prove blockers.are_on_board(@cards)
 }
 
 pub fn Board.set_title(edit self, id: CardId, title: Title) {
@@ -285,6 +312,10 @@ pub fn Board.move(edit self, id: CardId, column_name: Name, gap: Gap) {
   to = placement.drop_card(edit @cards, moved, gap)
   proof card.all_but_skips(@cards, to)
   prove @cards[..to] + @cards[to + 1..] == others
+  proof card.removal_keeps_others(old @cards, from)
+  proof card.removal_keeps_others(@cards, to)
+  prove every other: CardId { has_card(@cards, other) == has_card(old @cards, other) }
+  prove blockers.are_on_board(@cards)
 }
 
 fn Board.refusal_to_move(self, card: Card, column: Size, seen: Int?) -> Refusal? {

@@ -1,6 +1,8 @@
 // A card, and the lists that cards are kept in.
 import ./words { Name, Title }
 
+pub const max_cards = 2_000  // On one board.
+
 // A board numbers its cards from 1, and never uses a number twice.
 pub type CardId = distinct Int
 
@@ -25,6 +27,10 @@ pub spec fn has_unique_ids(cards: [Frozen<Card>]) -> Bool {
   every i in 0..cards.size {
     every j in 0..i { cards[i].id != cards[j].id }
   }
+}
+
+pub spec fn has_card(cards: [Frozen<Card>], id: CardId) -> Bool {
+  any card in cards { card.id == id }
 }
 
 // Whether both cards are in this column, with `upper` anywhere above `lower`.
@@ -82,6 +88,13 @@ pub proof fn all_but_one(cards: [Frozen<Card>], at: Int) {
 
   all_but_skips(cards, at)
   filter_all(cards[..at] + cards[at + 1..], card => card.id != cards[at].id)
+}
+
+pub proof fn removal_keeps_others(cards: [Frozen<Card>], at: Int) {
+  require 0 <= at < cards.size
+  claim every id: CardId {
+    has_card(cards, id) == (id == cards[at].id or has_card(cards[..at] + cards[at + 1..], id))
+  }
 }
 
 pub proof fn removal_keeps_order(
