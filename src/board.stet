@@ -75,6 +75,11 @@ pub type Board {
   // Nothing else touches the columns or their limits.
   claim every method except [set_limit] { @columns == old @columns }
 
+  // **Cycles.** No change makes cards block each other in a circle. A new board has no cards.
+  claim every method {
+    if blockers.have_no_cycle(old @cards) { blockers.have_no_cycle(@cards) }
+  }
+
   // Numbers that have been used stay used.
   claim every method { @cards_added >= old @cards_added }
 
@@ -183,6 +188,7 @@ pub fn Board.add(edit self, column_name: Name, title: Title, labels: [Name]) -> 
   @cards_added += 1
   id = CardId(@cards_added)
   @cards.push(Frozen.of(Card { id, column, title, labels: distinct_labels, placed_at: @revision }))
+  proof blockers.fewer_links_make_no_cycle(old @cards, @cards)
   id
 }
 
@@ -215,6 +221,7 @@ pub fn Board.remove(edit self, id: CardId) {
 
   prove every other: CardId { has_card(@cards, other) == has_card(kept, other) }
   prove blockers.are_on_board(@cards)
+  proof blockers.fewer_links_make_no_cycle(old @cards, @cards)
 }
 
 pub fn Board.set_title(edit self, id: CardId, title: Title) {
@@ -225,6 +232,7 @@ pub fn Board.set_title(edit self, id: CardId, title: Title) {
   at = @index_of(id)
   @revision += 1
   @cards[at].edit_value(card => { card.title = title })
+  proof blockers.fewer_links_make_no_cycle(old @cards, @cards)
 }
 
 pub fn Board.label(edit self, id: CardId, label: Name) {
@@ -239,6 +247,7 @@ pub fn Board.label(edit self, id: CardId, label: Name) {
 
   @revision += 1
   @cards[at] = Frozen.of(card)
+  proof blockers.fewer_links_make_no_cycle(old @cards, @cards)
 }
 
 pub fn Board.unlabel(edit self, id: CardId, label: Name) {
@@ -252,6 +261,7 @@ pub fn Board.unlabel(edit self, id: CardId, label: Name) {
   at = @index_of(id)
   @revision += 1
   @cards[at].edit_value(card => card.labels.retain(each => each != label))
+  proof blockers.fewer_links_make_no_cycle(old @cards, @cards)
 }
 
 // ## Moves
@@ -316,6 +326,7 @@ pub fn Board.move(edit self, id: CardId, column_name: Name, gap: Gap) {
   proof card.removal_keeps_others(@cards, to)
   prove every other: CardId { has_card(@cards, other) == has_card(old @cards, other) }
   prove blockers.are_on_board(@cards)
+  proof blockers.fewer_links_make_no_cycle(old @cards, @cards)
 }
 
 fn Board.refusal_to_move(self, card: Card, column: Size, seen: Int?) -> Refusal? {
@@ -371,6 +382,7 @@ pub fn Board.block(edit self, id: CardId, blocker: CardId) {
 
   @revision += 1
   @cards[at] = Frozen.of(card)
+  proof blockers.new_link_makes_no_cycle(old @cards, @cards, id, blocker)
 }
 
 pub fn Board.unblock(edit self, id: CardId, blocker: CardId) {
@@ -381,4 +393,5 @@ pub fn Board.unblock(edit self, id: CardId, blocker: CardId) {
   at = @index_of(id)
   @revision += 1
   @cards[at].edit_value(card => card.drop_blocker(blocker))
+  proof blockers.fewer_links_make_no_cycle(old @cards, @cards)
 }
