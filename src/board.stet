@@ -1,4 +1,6 @@
 // One board, and the rules for changing it. Other modules can't write its fields.
+part board_allows
+
 import server/store
 import ./blockers
 import ./card {
@@ -87,6 +89,11 @@ pub Board is store.Row
 
 // A board needs at least a column for finished cards, which is the last, and one for the others.
 pub fn Board.new(take columns: List<Column>) -> Board {
+  claim succeeds == allows_columns(old columns)
+  claim if succeeds {
+    result.columns == old columns and result.cards.is_empty() and result.revision == 0
+  }
+
   if columns.size > max_columns { fail Refusal.quota }
   names = Set.of(columns.map(column => column.name))
   if columns.size < 2 or names.size != columns.size { fail Refusal.bad }
@@ -145,6 +152,7 @@ fn Board.is_full(self, column: Size) -> Bool {
 // ## Columns
 
 pub fn Board.set_limit(edit self, column_name: Name, limit: Size?) {
+  claim succeeds == (old self).allows_limit(column_name, limit)
   claim @cards == old @cards
   claim if succeeds {
     spec column = (old self).column_named(column_name)
@@ -164,6 +172,8 @@ pub fn Board.set_limit(edit self, column_name: Name, limit: Size?) {
 
 // Adds a card at the bottom of a column.
 pub fn Board.add(edit self, column_name: Name, title: Title, labels: [Name]) -> CardId {
+  claim succeeds == (old self).allows_add(column_name, labels)
+
   // The new card goes after all the others, which stay as they were.
   claim if succeeds {
     @cards.last() is some(card)
@@ -194,6 +204,8 @@ pub fn Board.add(edit self, column_name: Name, title: Title, labels: [Name]) -> 
 
 // Removes a card, which then blocks no others.
 pub fn Board.remove(edit self, id: CardId) {
+  claim succeeds == has_card(old @cards, id)
+
   // The others stay in their order, and lose nothing but this blocker.
   claim if succeeds {
     spec others = all_but(old @cards, id)
@@ -225,6 +237,7 @@ pub fn Board.remove(edit self, id: CardId) {
 }
 
 pub fn Board.set_title(edit self, id: CardId, title: Title) {
+  claim succeeds == has_card(old @cards, id)
   claim if succeeds {
     is_edited(@cards, old @cards, id, card => Card { ..card, title })
   }
@@ -236,6 +249,7 @@ pub fn Board.set_title(edit self, id: CardId, title: Title) {
 }
 
 pub fn Board.label(edit self, id: CardId, label: Name) {
+  claim succeeds == (old self).allows_label(id, label)
   claim if succeeds {
     is_edited(@cards, old @cards, id, card => Card { ..card, labels: with_one(card.labels, label) })
   }
@@ -251,6 +265,7 @@ pub fn Board.label(edit self, id: CardId, label: Name) {
 }
 
 pub fn Board.unlabel(edit self, id: CardId, label: Name) {
+  claim succeeds == has_card(old @cards, id)
   claim if succeeds {
     is_edited(@cards, old @cards, id, card => Card {
       ..card,
@@ -302,13 +317,7 @@ pub fn Board.move(edit self, id: CardId, column_name: Name, gap: Gap) {
   }
 
   // **Fairness.** A move is refused only if it names nothing, is stale, or would break a rule.
-  claim every card in old @cards {
-    every column in 0..@columns.size {
-      if card.id == id and @columns.find_where(each => each.name == column_name) == column {
-        succeeds == (old self).may_move(card, column, gap.seen)
-      }
-    }
-  }
+  claim succeeds == (old self).allows_move(id, column_name, gap.seen)
 
   from = @index_of(id)
   column = @column_named(column_name)
@@ -330,6 +339,9 @@ pub fn Board.move(edit self, id: CardId, column_name: Name, gap: Gap) {
 }
 
 fn Board.refusal_to_move(self, card: Card, column: Size, seen: Int?) -> Refusal? {
+  proved require column < @columns.size, @cards.has(Frozen.of(card))
+  claim (result is none) == @may_move(card, column, seen)
+
   if seen is some(revision) and not (card.placed_at <= revision <= @revision) { return :stale }
   if column == card.column { return none }
   if column == @done() and blockers.is_waiting(@cards, @done(), card) { return :blocked }
@@ -337,30 +349,10 @@ fn Board.refusal_to_move(self, card: Card, column: Size, seen: Int?) -> Refusal?
   if @is_full(column) { :full } else { none }
 }
 
-// The same decision, as README.md words it.
-spec fn Board.may_move(self, card: Card, column: Int, seen: Int?) -> Bool {
-  last = @columns.size - 1
-  is_current = if seen is some(revision) { card.placed_at <= revision <= @revision } else { true }
-  has_room = if @columns[column].limit is some(limit) {
-    @cards.count(other => other.column == column) < limit
-  } else {
-    true
-  }
-
-  keeps_order = every other in @cards {
-    if column == last {
-      other.column == last or not card.blockers.has(other.id)
-    } else {
-      other.column != last or not other.blockers.has(card.id)
-    }
-  }
-
-  is_current and (column == card.column or (has_room and keeps_order))
-}
-
 // ## Blockers
 
 pub fn Board.block(edit self, id: CardId, blocker: CardId) {
+  claim succeeds == (old self).allows_block(id, blocker)
   claim if succeeds {
     any card in @cards { card.id == id and card.blockers.has(blocker) }
   }
@@ -386,6 +378,7 @@ pub fn Board.block(edit self, id: CardId, blocker: CardId) {
 }
 
 pub fn Board.unblock(edit self, id: CardId, blocker: CardId) {
+  claim succeeds == has_card(old @cards, id)
   claim if succeeds {
     is_edited(@cards, old @cards, id, card => card.without_blocker(blocker))
   }

@@ -1,0 +1,65 @@
+// Which changes a board has to accept, as README.md words it. Each of its methods claims to succeed
+// exactly when these say so. They share no helper or constant with the code that they judge.
+part of board
+
+pub spec fn allows_columns(columns: [Column]) -> Bool {
+  2 <= columns.size <= 32 and has_unique_names(columns)
+}
+
+pub spec fn Board.allows_limit(self, column_name: Name, limit: Size?) -> Bool {
+  any index, column in @columns {
+    column.name == column_name and if limit is some(most) { @height(index) <= most } else { true }
+  }
+}
+
+pub spec fn Board.allows_add(self, column_name: Name, labels: [Name]) -> Bool {
+  @cards.size < 2_000
+    and Set.of(labels).size <= 8
+    and any index, column in @columns { column.name == column_name and @has_room(index) }
+}
+
+pub spec fn Board.allows_label(self, id: CardId, label: Name) -> Bool {
+  any card in @cards {
+    card.id == id and (card.labels.has(label) or card.labels.size < 8)
+  }
+}
+
+pub spec fn Board.allows_move(self, id: CardId, column_name: Name, seen: Int?) -> Bool {
+  any card in @cards {
+    any index, column in @columns {
+      card.id == id and column.name == column_name and @may_move(card, index, seen)
+    }
+  }
+}
+
+spec fn Board.may_move(self, card: Card, column: Int, seen: Int?) -> Bool {
+  last = @columns.size - 1
+  is_current = if seen is some(revision) { card.placed_at <= revision <= @revision } else { true }
+  keeps_order = every other in @cards {
+    if column == last {
+      other.column == last or not card.blockers.has(other.id)
+    } else {
+      other.column != last or not other.blockers.has(card.id)
+    }
+  }
+
+  is_current and (column == card.column or (@has_room(column) and keeps_order))
+}
+
+pub spec fn Board.allows_block(self, id: CardId, blocker: CardId) -> Bool {
+  last = @columns.size - 1
+  not blockers.leads_to(@cards, blocker, id) and any card in @cards {
+    any other in @cards {
+      card.id == id
+        and other.id == blocker
+        and (card.column != last or other.column == last)
+        and (card.blockers.has(blocker) or card.blockers.size < 32)
+    }
+  }
+}
+
+spec fn Board.height(self, column: Int) -> Int { @cards.count(card => card.column == column) }
+
+spec fn Board.has_room(self, column: Int) -> Bool {
+  if @columns.get(column)?.limit is some(limit) { @height(column) < limit } else { true }
+}
