@@ -4,7 +4,7 @@ part board_allows
 import server/store
 import ./blockers
 import ./card {
-  Card, CardId, Cards, all_but, has_card, has_unique_ids, is_above, is_edited, max_cards,
+  Card, CardId, Cards, all_but, has_card, has_unique_ids, in_column, is_above, is_edited, max_cards,
   same_places, with_one,
 }
 import ./placement { Gap }
@@ -316,6 +316,16 @@ pub fn Board.move(edit self, id: CardId, column_name: Name, gap: Gap) {
     }
   }
 
+  // **Landing.** Its position is the one that README.md gives, whichever neighbors are left.
+  claim if succeeds {
+    every at, card in @cards {
+      if card.id == id {
+        in_column(@cards[..at], card.column).size
+          == placement.landing(in_column(all_but(old @cards, id), card.column), gap)
+      }
+    }
+  }
+
   // **Fairness.** A move is refused only if it names nothing, is stale, or would break a rule.
   claim succeeds == (old self).allows_move(id, column_name, gap.seen)
 
@@ -324,12 +334,14 @@ pub fn Board.move(edit self, id: CardId, column_name: Name, gap: Gap) {
   if @refusal_to_move(@cards[from].value, column, gap.seen) is some(reason) { fail reason }
 
   @revision += 1
-  proof card.all_but_skips(@cards, from)
+  proof card.all_but_one(@cards, from)
   proof card.removal_keeps_order(@cards, from, column, gap.after, gap.before)
   moved = Card { ..@cards.remove(from).value, column, placed_at: @revision }
   spec others = @cards
   to = placement.drop_card(edit @cards, moved, gap)
-  proof card.all_but_skips(@cards, to)
+  proof card.all_but_one(@cards, to)
+  prove all_but(old @cards, id) == others
+  prove every at, card in @cards { (card.id == id) == (at == to) }
   prove @cards[..to] + @cards[to + 1..] == others
   proof card.removal_keeps_others(old @cards, from)
   proof card.removal_keeps_others(@cards, to)

@@ -73,6 +73,10 @@ pub spec fn with_one<T: Exact>(items: [T], item: T) -> [T] {
   if items.has(item) { items } else { items + [item] }
 }
 
+pub spec fn in_column(cards: [Frozen<Card>], column: Int) -> [Frozen<Card>] {
+  cards.filter(card => card.column == column)
+}
+
 pub spec fn all_but(cards: [Frozen<Card>], id: CardId) -> [Frozen<Card>] {
   cards.filter(card => card.id != id)
 }

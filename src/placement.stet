@@ -1,5 +1,7 @@
 // Chooses where a dragged card lands.
-import ./card { Card, CardId, Cards, has_unique_ids, is_above, is_at }
+part placement_lemmas
+
+import ./card { Card, CardId, Cards, has_unique_ids, in_column, is_above, is_at }
 
 // The cards that someone dropped a card between, as their screen showed them. There may be hidden
 // cards in the gap, and either neighbor may have moved since, or been removed.
@@ -7,6 +9,46 @@ pub data Gap {
   after: CardId? = none,
   before: CardId? = none,
   seen: Int? = none,  // The revision that their screen showed.
+}
+
+// The position where a card has to land, as README.md words it. `stack` is the other cards of the
+// column that it's dropped in, from the top.
+pub spec fn landing(stack: [Frozen<Card>], gap: Gap) -> Int {
+  match (position_in(stack, gap.after), position_in(stack, gap.before)) {
+    (some(upper), some(lower)) => {
+      is_disturbed = lower < upper or (gap.seen is some(seen) and stack[upper].placed_at > seen)
+      if is_disturbed and stack[lower].placed_at < stack[upper].placed_at {
+        lower
+      } else {
+        upper + 1
+      }
+    }
+    (some(upper), none) => upper + 1
+    (none, some(lower)) => lower
+    (none, none) => if gap.before is not none and gap.after is none { 0 } else { stack.size }
+  }
+}
+
+spec fn position_in(stack: [Frozen<Card>], id: CardId?) -> Int? {
+  stack.find_where(card => card.id == id)
+}
+
+// Whatever has happened since I looked, my card doesn't end up far from where I dropped it.
+pub proof fn lands_by_a_neighbor(stack: [Frozen<Card>], gap: Gap) {
+  spec at = landing(stack, gap)
+  claim 0 <= at <= stack.size
+  claim if stack.any(card => card.id == gap.after or card.id == gap.before) {
+    (at > 0 and stack[at - 1].id == gap.after) or (at < stack.size and stack[at].id == gap.before)
+  }
+
+  // A drop above the top card goes to the top, and one below the bottom card goes to the bottom.
+  claim if stack.size > 0 and gap.after is none and gap.before == stack[0].id { at == 0 }
+  claim if has_unique_ids(stack)
+      and stack.size > 0
+      and gap.before is none
+      and gap.after == stack[stack.size - 1].id {
+    at == stack.size
+  }
 }
 
 // Puts a card back among the board's others, and returns its index.
@@ -17,6 +59,7 @@ pub fn drop_card(edit cards: Cards, take dragged: Card, gap: Gap) -> Size {
   claim result <= old cards.size
     and cards == (old cards)[..result] + [Frozen.of(old dragged)] + (old cards)[result..]
   claim has_unique_ids(cards)
+  claim in_column(cards[..result], column).size == landing(in_column(old cards, column), gap)
   claim if is_above(old cards, column, gap.after, gap.before) {
     is_above(cards, column, gap.after, id) and is_above(cards, column, id, gap.before)
   }
@@ -29,6 +72,7 @@ pub fn drop_card(edit cards: Cards, take dragged: Card, gap: Gap) -> Size {
 fn choose_spot(others: [Frozen<Card>], column: Size, gap: Gap) -> Size {
   proved require has_unique_ids(others)
   claim result <= others.size
+  claim in_column(others[..result], column).size == landing(in_column(others, column), gap)
   claim every j in 0..others.size {
     every i in 0..j {
       if is_at(others, i, column, gap.after) and is_at(others, j, column, gap.before) {
@@ -37,6 +81,8 @@ fn choose_spot(others: [Frozen<Card>], column: Size, gap: Gap) -> Size {
     }
   }
 
+  proof neighbor_position(others, column, gap.after)
+  proof neighbor_position(others, column, gap.before)
   was_dropped_at_top = gap.after is none and gap.before is not none
   match (find_neighbor(others, column, gap.after), find_neighbor(others, column, gap.before)) {
     (some(upper), some(lower)) => if has_strayed(others, upper, lower, gap.seen) {

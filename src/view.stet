@@ -5,7 +5,7 @@
 part view_lemmas
 
 import ./board { Board, Column }
-import ./card { Card, CardId, Cards, has_unique_ids }
+import ./card { Card, CardId, Cards, has_unique_ids, in_column }
 import ./words { Name }
 
 pub type View {
@@ -170,10 +170,6 @@ fn placements(current: View, still: Set<CardId>, motion_of: fn(Card) -> Motion) 
 }
 
 // ## What a viewer does with an update, for the claims
-
-spec fn in_column(cards: [Frozen<Card>], column: Int) -> [Frozen<Card>] {
-  cards.filter(card => card.column == column)
-}
 
 spec fn names(update: Update, id: CardId) -> Bool {
   update.left.has(id) or update.placed.any(placement => placement.card.id == id)
