@@ -20,11 +20,12 @@ pub spec fn are_on_board(cards: [Frozen<Card>]) -> Bool {
   }
 }
 
-// The same in linear time, since it's tested on every board that's read from the disk.
+// The same in linear time, since it's tested on every board that's read from the disk. It tests the
+// size itself, because with a `require` here no claim about the table of boards could be proved.
 pub fn are_all_present(cards: [Frozen<Card>]) -> Bool {
-  require cards.size <= max_cards
-  claim result == are_on_board(cards)
+  claim result == (cards.size <= max_cards and are_on_board(cards))
 
+  if cards.size > max_cards { return false }
   ids = Set.of(cards.map(card => card.id))
   cards.all(card => card.blockers.all(blocker => ids.has(blocker)))
 }

@@ -113,6 +113,7 @@ pub data Location { card: CardId, column: Name, position: Size, revision: Int }
 
 pub fn Board.locate(self, id: CardId) -> Location {
   claim succeeds == @cards.any(card => card.id == id)
+  claim if succeeds { result.card == id and result.revision == @revision }
   claim if succeeds {
     every card in @cards {
       if card.id == id {

@@ -1,6 +1,7 @@
 // Carries out the commands that change a board. Nothing here waits. Each edits a draft of the
 // State, which is discarded if the command is refused.
-import ./board { Board }
+import ./board { Board, allows_columns }
+import ./card { has_card }
 import ./protocol { Command }
 import ./refusal { Refusal }
 import ./replies { RefusedMove }
@@ -9,36 +10,90 @@ import ./words { Name }
 
 // Returns the reply.
 pub fn run(edit state: State, name: Name, command: Command) -> Text {
+  // **Other boards.** A request leaves them alone.
+  claim every other: Name { other == name or state.row(other) == (old state).row(other) }
+
+  // **Fairness.** Every valid request is accepted, and no other is.
+  claim succeeds == is_valid(old state, name, command)
+  claim if fails { state.row(name) == (old state).row(name) }
+
+  // **Revisions.** A new board's is 0, a change adds one, and the reply ends with the result.
+  claim if succeeds {
+    state.row(name) is some(now)
+      and now.revision == (if (old state).row(name) is some(was) { was.revision + 1 } else { 0 })
+      and confirms(result, now.revision)
+  }
+
+  // **No lost cards.** A card only leaves its board if the request is to remove it.
+  claim if (old state).row(name) is some(was) and state.row(name) is some(now) {
+    keeps_cards(was, now, command)
+  }
+
+  if command is :create(columns) {
+    state.add_board(name, Board(columns))
+    return replies.ok(0)
+  }
+
+  var board = state.board(name)
+  reply = apply(edit board, command)
+  state.replace_board(name, board)
+  reply
+}
+
+fn apply(edit board: Board, command: Command) -> Text {
+  claim succeeds == allows(old board, command)
+  claim if succeeds {
+    board.revision == old board.revision + 1 and confirms(result, board.revision)
+  }
+
+  claim keeps_cards(old board, board, command)
+
   match command {
-    :create(columns) => {
-      state.add_board(name, Board(columns))
-      replies.ok(0)
-    }
+    :create(_) => fail Refusal.exists
     :add(column, labels, title) => {
-      edit board = state.board_to_edit(name)
       id = board.add(column, title, labels)
-      replies.placed(board.locate(id))
+      return replies.placed(board.locate(id))
     }
     :move(id, column, gap) => {
-      edit board = state.board_to_edit(name)
       board.move(id, column, gap) catch reason {
         fail RefusedMove { reason, location: board.locate(id) }
       }
 
-      replies.placed(board.locate(id))
+      return replies.placed(board.locate(id))
     }
-    :set_limit(column, limit) => update(edit state, name, board => board.set_limit(column, limit))
-    :remove(id) => update(edit state, name, board => board.remove(id))
-    :set_title(id, title) => update(edit state, name, board => board.set_title(id, title))
-    :label(id, label) => update(edit state, name, board => board.label(id, label))
-    :unlabel(id, label) => update(edit state, name, board => board.unlabel(id, label))
-    :block(id, blocker) => update(edit state, name, board => board.block(id, blocker))
-    :unblock(id, blocker) => update(edit state, name, board => board.unblock(id, blocker))
+    :set_limit(column, limit) => board.set_limit(column, limit)
+    :remove(id) => board.remove(id)
+    :set_title(id, title) => board.set_title(id, title)
+    :label(id, label) => board.label(id, label)
+    :unlabel(id, label) => board.unlabel(id, label)
+    :block(id, blocker) => board.block(id, blocker)
+    :unblock(id, blocker) => board.unblock(id, blocker)
+  }
+
+  replies.ok(board.revision)
+}
+
+spec fn is_valid(state: State, name: Name, command: Command) -> Bool {
+  if state.row(name) is some(board) { return allows(board, command) }
+  command is :create(columns) and allows_columns(columns) and state.board_count() < 10_000
+}
+
+spec fn allows(board: Board, command: Command) -> Bool {
+  match command {
+    :create(_) => false
+    :set_limit(column, limit) => board.allows_limit(column, limit)
+    :add(column, labels, _) => board.allows_add(column, labels)
+    :move(id, column, gap) => board.allows_move(id, column, gap.seen)
+    :label(id, label) => board.allows_label(id, label)
+    :block(id, blocker) => board.allows_block(id, blocker)
+    :remove(id) | :set_title(id, _) | :unlabel(id, _) | :unblock(id, _) => has_card(board.cards, id)
   }
 }
 
-fn update(edit state: State, name: Name, make_edit: fn(edit Board) fails Refusal) -> Text {
-  edit board = state.board_to_edit(name)
-  make_edit(edit board)
-  replies.ok(board.revision)
+spec fn confirms(reply: Str, revision: Int) -> Bool {
+  reply.starts_with("OK ") and reply.ends_with(" revision={revision}")
+}
+
+spec fn keeps_cards(was: Board, now: Board, command: Command) -> Bool {
+  every card in was.cards { has_card(now.cards, card.id) or command == :remove(card.id) }
 }

@@ -31,6 +31,11 @@ pub State is saved_state.Stored {
 
 pub fn State.new() -> State { State {} }
 
+// The board with this name, for claims.
+pub spec fn State.row(self, name: Name) -> Board? { @boards.row(name) }
+
+pub spec fn State.board_count(self) -> Int { @boards.size() }
+
 pub fn State.board(self, name: Name) -> Board { @boards.get(name) else fail Refusal.no_board }
 
 pub fn State.revision(self, name: Name) -> Int? { @boards.read(name, board => board.revision) }
@@ -39,10 +44,7 @@ pub fn State.view(self, name: Name, label: Name?) -> View {
   @boards.read(name, board => View.of_board(board, label)) else fail Refusal.no_board
 }
 
-pub fn State.board_to_edit(edit self, name: Name) -> edit Board fails Refusal {
-  edit board = @boards.get_to_edit(name) else fail Refusal.no_board
-  board
-}
+pub fn State.replace_board(edit self, name: Name, take board: Board) { @boards.put(name, board) }
 
 pub fn State.add_board(edit self, name: Name, take board: Board) {
   if @boards.has(name) { fail Refusal.exists }

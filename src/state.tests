@@ -1,7 +1,7 @@
-import ./helpers { state_after }
+import ./helpers { send, state_after }
 
 // Returns whether the store's rule allows this edit.
-fn is_allowed(make_edit: fn(edit State) fails Refusal) -> Bool {
+fn is_allowed(make_edit: fn(edit State)) -> Bool {
   before = state_after(["CREATE t todo done", "ADD t todo - A"])
   var after = copy before, tx = saved_state.fake_tx("", Moment.epoch())
   make_edit(edit after)
@@ -10,7 +10,7 @@ fn is_allowed(make_edit: fn(edit State) fails Refusal) -> Bool {
 }
 
 test "a board can't change without its viewers noticing" {
-  expect is_allowed(state => state.board_to_edit("t").set_limit("todo", 1))
+  expect is_allowed(state => { _ = send(edit state, "LIMIT t todo 1") })
   expect not is_allowed(state => state.boards.remove("t"))
 
   other = state_after(["CREATE t todo done", "ADD t todo - B"]).board("t")
