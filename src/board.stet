@@ -140,6 +140,8 @@ fn Board.index_of(self, id: CardId) -> Size {
 }
 
 fn Board.column_named(self, name: Name) -> Size {
+  claim if succeeds { result < @columns.size and @columns[result].name == name }
+
   @columns.find_where(column => column.name == name) else fail Refusal.no_column
 }
 

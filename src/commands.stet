@@ -1,5 +1,6 @@
 // Carries out the commands that change a board. Nothing here waits. Each edits a draft of the
 // State, which is discarded if the command is refused.
+import ./blockers { have_no_cycle }
 import ./board { Board, allows_columns }
 import ./card { has_card }
 import ./protocol { Command }
@@ -29,6 +30,15 @@ pub fn run(edit state: State, name: Name, command: Command) -> Text {
     keeps_cards(was, now, command)
   }
 
+  // **Positions.** Whether a card is moved or not, its sender is told where it is now.
+  claim if command is :move(id, _, _) and state.row(name) is some(now) and has_card(now.cards, id) {
+    if succeeds {
+      result == replies.placed(now.locate(id))
+    } else {
+      fails RefusedMove(refusal) and refusal.location == now.locate(id)
+    }
+  }
+
   if command is :create(columns) {
     state.add_board(name, Board(columns))
     return replies.ok(0)
@@ -47,6 +57,7 @@ fn apply(edit board: Board, command: Command) -> Text {
   }
 
   claim keeps_cards(old board, board, command)
+  claim if have_no_cycle(old board.cards) { have_no_cycle(board.cards) }
 
   match command {
     :create(_) => fail Refusal.exists

@@ -1,6 +1,7 @@
 // The stored data.
 import server/saved_state
 import server/store
+import ./blockers
 import ./board { Board }
 import ./refusal { Refusal }
 import ./view { View }
@@ -16,18 +17,36 @@ pub State is store.Tables
 pub const database = saved_state.Database<State>.new()
 
 pub State is saved_state.Stored {
-  // This runs after every change, and nothing is saved if the rule is broken.
+  // This runs after every change, and nothing is saved if the rule is broken. It's also proved of
+  // every change that the server can make.
   fn rules(before: State, after: State, edit tx: saved_state.Tx) {
-    // Viewers only look at a board again when its revision changes.
-    is_noticed = after.boards.all_changes(before.boards, (_, was, now) => match (was, now) {
-      (none, _) => true
-      (some(_), none) => false
-      (some(earlier), some(later)) => later.revision > earlier.revision
+    // Viewers only look at a board again when its revision changes, and `seen` counts on it too.
+    is_counted = after.boards.all_changes(before.boards, (_, was, now) => match (was, now) {
+      (none, some(created)) => created.revision == 0
+      (_, none) => false
+      (some(earlier), some(later)) => later.revision - 1 == earlier.revision
     })
 
-    tx.guard_rule("a board is never removed, and each change raises its revision", is_noticed)
+    kept = tx.keeps_rule(
+      "a board is never removed, and each change adds one to its revision",
+      is_counted,
+    )
+    proved require kept
+
+    // **Cycles.** This is only proved, and never runs.
+    if not tx.skips_proof {
+      proved require if before.has_no_cycle() { after.has_no_cycle() }
+    }
   }
 }
+
+spec fn State.has_no_cycle(self) -> Bool {
+  every name: Name {
+    if @row(name) is some(board) { blockers.have_no_cycle(board.cards) }
+  }
+}
+
+pub proof fn new_state_has_no_cycle() { claim State.new().has_no_cycle() }
 
 pub fn State.new() -> State { State {} }
 
@@ -38,9 +57,19 @@ pub spec fn State.board_count(self) -> Int { @boards.size() }
 
 pub fn State.board(self, name: Name) -> Board { @boards.get(name) else fail Refusal.no_board }
 
-pub fn State.revision(self, name: Name) -> Int? { @boards.read(name, board => board.revision) }
+pub fn State.revision(self, name: Name) -> Int? {
+  claim result == @row(name)?.revision
+
+  @boards.read(name, board => board.revision)
+}
 
 pub fn State.view(self, name: Name, label: Name?) -> View {
+  claim if @row(name) is some(board) {
+    succeeds and result == View.of_board(board, label)
+  } else {
+    fails
+  }
+
   @boards.read(name, board => View.of_board(board, label)) else fail Refusal.no_board
 }
 

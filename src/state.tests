@@ -1,7 +1,7 @@
 import ./helpers { send, state_after }
 
 // Returns whether the store's rule allows this edit.
-fn is_allowed(make_edit: fn(edit State)) -> Bool {
+fn is_allowed(make_edit: fn(edit State) fails Refusal) -> Bool {
   before = state_after(["CREATE t todo done", "ADD t todo - A"])
   var after = copy before, tx = saved_state.fake_tx("", Moment.epoch())
   make_edit(edit after)
@@ -15,6 +15,14 @@ test "a board can't change without its viewers noticing" {
 
   other = state_after(["CREATE t todo done", "ADD t todo - B"]).board("t")
   expect not is_allowed(state => state.boards.put("t", other))
+}
+
+test "a board's revision starts at 0, and skips no number" {
+  expect is_allowed(state => { _ = send(edit state, "CREATE u todo done") })
+  expect not is_allowed(state => state.boards.put("u", state.board("t")))
+  expect not is_allowed(state => {
+    for title in ["B", "C"] { _ = send(edit state, "TITLE t 1 {title}") }
+  })
 }
 
 test "the server holds 10,000 boards" {
