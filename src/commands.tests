@@ -1,5 +1,6 @@
 import ./board { Column }
 import ./helpers { layout, send, state_after }
+import ./protocol
 
 test "a new card goes to the bottom of its column, if there's room" {
   var state = state_after(["CREATE t todo doing:1 done"])
@@ -24,6 +25,33 @@ test "a card that can't be added is told why" {
   ] {
     expect send(edit state, line) == "ERR {reason}"
   }
+}
+
+test "a name has up to 32 letters, digits, underscores and hyphens, but no hyphen first" {
+  var state = State.new()
+  for name in ["a", "0", "_", "a-", "z9_-", "x".repeat(32)] {
+    expect send(edit state, "CREATE {name} {name} done") == "OK revision=0"
+  }
+
+  for name in ["", "-a", "A", "é", "a.b", "a/b", "x".repeat(33)] {
+    expect send(edit state, "CREATE {name} todo done") == "ERR bad"
+  }
+}
+
+test "a title has up to 256 bytes, and can't be blank or garble someone's screen" {
+  var state = state_after(["CREATE t todo done", "ADD t todo - {"é".repeat(128)}"])
+  for title in [
+    "é".repeat(128) + "x",
+    "\u{a0}\u{200b}",
+    "a\tb",
+    "a\u{1b}[2J",
+    "a\u{2028}b",
+    "a\u{202e}b",
+  ] {
+    expect send(edit state, "TITLE t 1 {title}") == "ERR bad"
+  }
+
+  expect protocol.parse(concat(["TITLE t 1 a", [0xff]])) fails Refusal.bad
 }
 
 test "a board holds 2,000 cards" {
@@ -160,11 +188,33 @@ test "a full column can be reordered, but takes no more cards until one leaves" 
   expect send(edit state, "MOVE t 3 doing") == "OK card=3 column=doing position=1 revision=9"
 }
 
+test "a move with several things wrong gets the first of stale, blocked, needed and full" {
+  var state = state_after([
+    "CREATE t todo:2 done:2",
+    "ADD t todo - A",
+    "ADD t todo - B",
+    "ADD t done - C",
+    "ADD t done - D",
+    "BLOCK t 1 2",
+    "BLOCK t 4 3",
+  ])
+  for (move, reason) in [
+    ("1 done seen=0", "stale"),
+    ("3 todo seen=0", "stale"),
+    ("1 done", "blocked"),
+    ("3 todo", "needed"),
+    ("2 done", "full"),
+  ] {
+    expect send(edit state, "MOVE t {move}").starts_with("ERR {reason} ")
+  }
+}
+
 test "a move that makes no sense is told why" {
   var state = morning_board()
   expect send(edit state, "MOVE t 6 later")
     == "ERR no_column card=6 column=doing position=1 revision=6"
   expect send(edit state, "MOVE t 7 todo") == "ERR no_card"
+  expect send(edit state, "MOVE t 1 todo seen={1 << 60}") == "ERR bad"
   rest =
     each("", "x todo", "1", "1 todo 2", "1 todo after=", "1 todo after=2 after=3", "1 todo by=2")
   expect send(edit state, "MOVE t {rest}") == "ERR bad"

@@ -20,6 +20,8 @@ pub type Command =
   | unblock(card: CardId, blocker: CardId)
 
 pub fn parse(line: [u8]) -> Request {
+  claim never panics
+
   (first_word, _) = line.cut(' ')
   if not is_verb(first_word.utf8_lossy()) { fail Refusal.unknown }
 

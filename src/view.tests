@@ -29,6 +29,11 @@ test "a move shifts only the card that was dragged, and its position counts only
   expect told(["MOVE t 2 done", "MOVE t 3 done"]) == ["shift 3 at 0"]
 }
 
+test "a card that's dragged shifts even if it ends up in the same place" {
+  expect told(["MOVE t 4 todo"]) == ["shift 4 at 2"]
+  expect told(["MOVE t 1 todo after=2"]) == ["shift 1 at 0"]
+}
+
 test "a card enters and leaves with its label" {
   expect told(["LABEL t 2 bug"]) == ["enter 2 at 1"]
   expect told(["ADD t todo bug E"]) == ["enter 5 at 3"]
