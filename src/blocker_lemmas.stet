@@ -7,10 +7,6 @@ pub proof fn fewer_links_make_no_cycle(was: [Frozen<Card>], now: [Frozen<Card>])
   }
 
   claim if have_no_cycle(was) { have_no_cycle(now) }
-
-  prove every group: [CardId] {
-    if is_stuck(now, group) { is_stuck(was, group) }
-  }
 }
 
 // Whether the only link that may be new is the one from `blocker` to `id`.

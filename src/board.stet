@@ -248,7 +248,6 @@ pub fn Board.set_title(edit self, id: CardId, title: Title) {
   at = @index_of(id)
   @revision += 1
   @cards[at].edit_value(card => { card.title = title })
-  proof blockers.fewer_links_make_no_cycle(old @cards, @cards)
 }
 
 pub fn Board.label(edit self, id: CardId, label: Name) {
@@ -264,7 +263,6 @@ pub fn Board.label(edit self, id: CardId, label: Name) {
 
   @revision += 1
   @cards[at] = Frozen.of(card)
-  proof blockers.fewer_links_make_no_cycle(old @cards, @cards)
 }
 
 pub fn Board.unlabel(edit self, id: CardId, label: Name) {
@@ -343,7 +341,6 @@ pub fn Board.move(edit self, id: CardId, column_name: Name, gap: Gap) {
   spec others = @cards
   to = placement.drop_card(edit @cards, moved, gap)
   proof card.all_but_one(@cards, to)
-  prove all_but(old @cards, id) == others
   prove every at, card in @cards { (card.id == id) == (at == to) }
   prove @cards[..to] + @cards[to + 1..] == others
   proof card.removal_keeps_others(old @cards, from)

@@ -81,17 +81,9 @@ pub spec fn all_but(cards: [Frozen<Card>], id: CardId) -> [Frozen<Card>] {
   cards.filter(card => card.id != id)
 }
 
-pub proof fn all_but_skips(cards: [Frozen<Card>], at: Int) {
-  require 0 <= at < cards.size
-  claim all_but(cards, cards[at].id) == all_but(cards[..at] + cards[at + 1..], cards[at].id)
-}
-
 pub proof fn all_but_one(cards: [Frozen<Card>], at: Int) {
   require has_unique_ids(cards), 0 <= at < cards.size
   claim all_but(cards, cards[at].id) == cards[..at] + cards[at + 1..]
-
-  all_but_skips(cards, at)
-  filter_all(cards[..at] + cards[at + 1..], card => card.id != cards[at].id)
 }
 
 pub proof fn removal_keeps_others(cards: [Frozen<Card>], at: Int) {

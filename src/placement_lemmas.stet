@@ -7,11 +7,6 @@ proof fn position_of_index(cards: [Frozen<Card>], column: Int, at: Int) {
   spec above = in_column(cards[..at], column)
   claim in_column(cards[..at + 1], column) == above + [cards[at]]
   claim in_column(cards, column) == above + [cards[at]] + in_column(cards[at + 1..], column)
-
-  prove cards[..at + 1] == cards[..at] + [cards[at]]
-  prove cards == cards[..at + 1] + cards[at + 1..]
-  filter_join(cards[..at], [cards[at]], card => card.column == column)
-  filter_join(cards[..at + 1], cards[at + 1..], card => card.column == column)
 }
 
 proof fn neighbor_position(cards: [Frozen<Card>], column: Int, id: CardId?) {
@@ -29,6 +24,5 @@ proof fn neighbor_position(cards: [Frozen<Card>], column: Int, id: CardId?) {
 
   if cards.find_where(card => card.id == id and card.column == column) is some(at) {
     position_of_index(cards, column, at)
-    prove every card in in_column(cards[..at], column) { card.id != id }
   }
 }

@@ -11,12 +11,8 @@ proof fn among_one_more(cards: [Frozen<Card>], ids: Set<CardId>, more: Set<CardI
   require every id: CardId { more.has(id) == (ids.has(id) or id == cards[at].id) }
   claim among(cards, more) == among(cards, ids) + [cards[at]]
 
-  prove cards == cards[..at] + [cards[at]] + cards[at + 1..]
-
-  filter_join(cards[..at], [cards[at]], card => more.has(card.id))
   filter_none(cards[at + 1..], card => more.has(card.id))
   filter_same(cards[..at], card => more.has(card.id), card => ids.has(card.id))
-  prove cards == cards[..at] + cards[at..]
 }
 
 proof fn leaves_still_cards(
