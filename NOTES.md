@@ -13,7 +13,7 @@ SPEC.md is a short brief. These are the guesses that its owner is likeliest to w
 - **Who may use a board?** Anyone who can reach the port. The brief mentions no accounts.
 
 ## Rules that always hold
-1. Every card is in exactly one column. Dragging one never loses, copies or reorders another.
+1. Every card is in exactly one column. No request loses, copies or reorders a card that it doesn't name.
 2. No column has more cards than its limit, however many people drag at once.
 3. No card is finished while a card that blocks it is unfinished.
 4. My view is the full board with the other cards removed.
@@ -21,6 +21,9 @@ SPEC.md is a short brief. These are the guesses that its owner is likeliest to w
    that order.
 6. A refused move changes nothing, and tells me where the card really is.
 7. A change that was confirmed, or shown to anyone, survives a crash.
+8. Every blocker is a card on the same board, and no cards block each other in a circle.
+9. A request changes only the board that it names, and a valid one is refused only if it can't be saved.
+10. Each change raises its board's revision by exactly one, and its reply gives that revision.
 
 ## Other rules that a user would notice
 - If a move has several things wrong with it, the reason is the first of `stale`, `blocked`, `needed`

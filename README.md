@@ -67,7 +67,8 @@ is on the full board, and 0 is the top.
 | `bad`, `unknown` | The arguments are malformed, or it isn't a request. `unknown` closes the connection. |
 | `unsaved`, `unsure` | Saving failed, as on a full disk. After `unsure`, or no reply at all, look at the board before you try again. |
 
-Before it hangs up, the server may send `BYE` and `busy`, `stopping`, `idle` or `too_long`.
+Before it hangs up, the server may send `BYE` and `busy` (it has no room for this client), `stopping`,
+`idle` or `too_long`.
 
 ## Where a card lands
 `after` and `before` are the cards above and below the gap on your screen. `seen` is the revision that
@@ -102,24 +103,51 @@ reply. Changes to hidden cards send nothing. If you fall behind, one update cove
 For every board, whatever has been done to it:
 - Every card is in exactly one column, no column is over its limit, and no card is finished while a
   card that blocks it is unfinished.
+- Each blocker is a card on that board, and no cards block each other in a circle.
+
+For each change to a board:
+- Adding a card puts it last, with a number that was never used. Removing one takes out only that
+  card, and takes it off the others' blockers. The others keep their order.
+- Changing a title, a label, a blocker or a limit changes just that, and moves no card.
 - A move puts its card in the column that was asked for. It keeps that card's title, labels and
   blockers, and it loses, changes and reorders no other card.
-- The card lands between its two neighbors, if both are still in that column and in that order.
-- A move of an existing card to an existing column is refused exactly when it's stale, or would break a
-  limit or a blocker. A refused move changes nothing.
-- The column and position that are looked up for a reply are the card's true ones.
+- The card lands exactly as "Where a card lands" says. So it's between its neighbors if both are still
+  in that column and in that order, and it touches one of them if either is still there.
+- A move that sends `seen` never undoes a later move of its card.
+
+For each request other than `WATCH`, once it has been parsed and until it's saved:
+- It's accepted if it names things that exist, isn't stale, and breaks no limit, blocker or quota.
+  `CREATE` needs a new name and 2 to 32 different columns. Anything else is refused, and changes nothing.
+- It leaves the other boards alone, and no card leaves its board except the one that `REMOVE` names.
+- A new board's revision is 0, each change adds exactly one, and its `OK` line ends with that revision.
+- The column and position that go into the reply to a `MOVE` are the card's true ones, even if it's
+  refused.
+
+For a viewer:
 - A view is the full board with the other cards removed. From any earlier view, following the update
   gives exactly the current view's cards, in order, and it carries no card that the view hides.
 
-## What's only tested
-- Reading requests, writing replies and updates as text, and sending each update when it's due.
-- The exact spot where a card lands, which reason a refusal gives, whether an update says `ENTER`,
-  `SHIFT` or `EDIT`, and its `COLUMN` lines.
-- That the commands other than `MOVE` do what they say, and that blockers form no cycle.
-- That a change which was confirmed or shown survives a crash, a power loss or a failing disk.
+No line makes the parser panic, and no board makes the search for a cycle panic.
 
-The tests compare the server with a plain model, and run it with racing clients and simulated faults.
-One rule is checked on every save: a board that changes gets a higher revision, so viewers notice.
+The proofs assume that Stet's store gives back the rows that were put in it.
+
+## What's only tested
+- That a line is parsed as the request that it spells, and that its arguments reach the matching change.
+- The rest of the text of replies and updates, including the card and position in a reply to `ADD`, and
+  sending each update when it's due.
+- Which reason a refusal gives, whether an update says `ENTER`, `SHIFT` or `EDIT`, and its `COLUMN` lines.
+- That requests which arrive together are carried out one at a time.
+- That a change which was confirmed or shown survives a crash, a power loss or a failing disk.
+- The longest line, the time limits for a silent client and a stuck viewer, and each `BYE`.
+
+The tests compare the server with a plain model, on one board and on two, and run it with racing clients
+and simulated faults. test/run.stet runs the built server with the largest board, and fills it with
+clients.
+
+## What's checked as it runs
+- On every save: no board is removed, and a board that changes gets the next revision. This is proved too.
+- On reading a board from the disk: the rules above for every board, except that it has no circle of
+  blockers. That proof starts from an empty server, so it doesn't cover data from anywhere else.
 
 ## Limits of the design
 A board is saved and compared whole. On a test machine, a move took about 1 ms with 200 cards and 20
@@ -131,3 +159,4 @@ A board's columns are fixed when it's created, and a board can't be removed.
 In src/, **board** has the rules, with **placement** and **blockers**, and **view** works out updates.
 **protocol** parses requests, **commands** carries them out on the stored **state**, and **replies**
 words the answers. **talk** handles a connection, and **viewer** keeps its view current.
+**board_allows** says which changes have to be accepted, and the files named **_lemmas** hold proof steps.
