@@ -13,7 +13,8 @@ SPEC.md is a short brief. These are the guesses that its owner is likeliest to w
 - **Who may use a board?** Anyone who can reach the port. The brief mentions no accounts.
 
 ## Rules that always hold
-1. Every card is in exactly one column. No request loses, copies or reorders a card that it doesn't name.
+1. Every card is in exactly one column. Dragging one never loses, copies or reorders another, and nor
+   does adding, editing or removing one.
 2. No column has more cards than its limit, however many people drag at once.
 3. No card is finished while a card that blocks it is unfinished.
 4. My view is the full board with the other cards removed.

@@ -116,8 +116,9 @@ For each change to a board:
 - A move that sends `seen` never undoes a later move of its card.
 
 For each request other than `WATCH`, once it has been parsed and until it's saved:
-- It's accepted if it names things that exist, isn't stale, and breaks no limit, blocker or quota.
-  `CREATE` needs a new name and 2 to 32 different columns. Anything else is refused, and changes nothing.
+- It's accepted if it names things that exist, isn't stale, makes no cycle, and breaks no limit,
+  blocker or quota. `CREATE` needs a new name and 2 to 32 different columns. Anything else is refused,
+  and changes nothing.
 - It leaves the other boards alone, and no card leaves its board except the one that `REMOVE` names.
 - A new board's revision is 0, each change adds exactly one, and its `OK` line ends with that revision.
 - The column and position that go into the reply to a `MOVE` are the card's true ones, even if it's
@@ -132,7 +133,7 @@ No line makes the parser panic, and no board makes the search for a cycle panic.
 The proofs assume that Stet's store gives back the rows that were put in it.
 
 ## What's only tested
-- That a line is parsed as the request that it spells, and that its arguments reach the matching change.
+- That a line is parsed as the request that it spells, and that its arguments reach the right change.
 - The rest of the text of replies and updates, including the card and position in a reply to `ADD`, and
   sending each update when it's due.
 - Which reason a refusal gives, whether an update says `ENTER`, `SHIFT` or `EDIT`, and its `COLUMN` lines.
@@ -145,7 +146,7 @@ and simulated faults. test/run.stet runs the built server with the largest board
 clients.
 
 ## What's checked as it runs
-- On every save: no board is removed, and a board that changes gets the next revision. This is proved too.
+- On every save: no board is removed, and one that changes gets the next revision. This is proved too.
 - On reading a board from the disk: the rules above for every board, except that it has no circle of
   blockers. That proof starts from an empty server, so it doesn't cover data from anywhere else.
 
@@ -159,4 +160,4 @@ A board's columns are fixed when it's created, and a board can't be removed.
 In src/, **board** has the rules, with **placement** and **blockers**, and **view** works out updates.
 **protocol** parses requests, **commands** carries them out on the stored **state**, and **replies**
 words the answers. **talk** handles a connection, and **viewer** keeps its view current.
-**board_allows** says which changes have to be accepted, and the files named **_lemmas** hold proof steps.
+**board_allows** says which changes have to be accepted, and the **_lemmas** files hold proofs.
