@@ -41,13 +41,13 @@ pub proof fn new_link_makes_no_cycle(
     }
   } by {
     prove every group: [CardId] { not is_stuck(now, group) } by {
-      group_is_not_stuck(was, now, id, blocker, upstream, group)
+      was_already_stuck(was, now, id, blocker, upstream, group)
     }
   }
 }
 
 // If the new blocker is in a stuck group, then the members that it leads to were stuck already.
-proof fn group_is_not_stuck(
+proof fn was_already_stuck(
   was: [Frozen<Card>],
   now: [Frozen<Card>],
   id: CardId,
@@ -55,12 +55,12 @@ proof fn group_is_not_stuck(
   upstream: Set<CardId>,
   group: [CardId],
 ) {
-  require adds_link(was, now, id, blocker), have_no_cycle(was)
+  require adds_link(was, now, id, blocker)
   require upstream.has(blocker), is_closed(was, upstream), not upstream.has(id)
-  claim not is_stuck(now, group)
 
-  members = group.filter(each => upstream.has(each))
-  prove not is_stuck(was, members) and not is_stuck(was, group)
+  spec members = group.filter(each => upstream.has(each))
+  claim if is_stuck(now, group) { is_stuck(was, members) or is_stuck(was, group) }
+
   if is_stuck(now, group) {
     prove if group.has(blocker) { members.has(blocker) and is_stuck(was, members) }
     prove if not group.has(blocker) { is_stuck(was, group) }
