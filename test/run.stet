@@ -1,5 +1,5 @@
 // Runs the built server with the largest board, a crowd on real sockets, a kill, and more clients
-// than it has room for. Tests of behavior, races and failures are in src/main.tests.
+// and cards than it has room for. Tests of behavior, races and failures are in src/main.tests.
 //
 // It starts in an empty folder, with the program's path in PROGRAM and a free port in PORT.
 import exec
@@ -12,17 +12,19 @@ const card_count = 2_000
 const crowd_size = 40
 const doing_limit = 5
 const few_files = 64
+const little_memory = "48M"
 
 // The server takes as many clients as it has files for.
-fn start_server(port: net.Port, max_files: Int = 256) -> exec.Child {
+fn start_server(port: net.Port, max_files: Int = 256, memory: Str = "1G") -> exec.Child {
   program = Env.get("PROGRAM") else panic("PROGRAM isn't set")
-  script = `ulimit -n "$1" && exec "$0" --listen "$2"`
+  script = `ulimit -n "$1" && STET_MEMORY="$3" exec "$0" --listen "$2"`
   command = exec.any_program("/bin/sh", [
     "-c",
     script,
     copy Str(program),
     "{max_files}",
     "127.0.0.1:{port}",
+    copy memory,
   ])
   :started(server) = exec.start(command, exec.Start { output: :pipe, error: :inherit })
     else panic("the server didn't start")
@@ -49,12 +51,18 @@ fn converse(port: net.Port, requests: [Text]) -> List<Text> {
 fn count(lines: [Text], prefix: Str) -> Int { lines.count(line => line.starts_with(prefix)) }
 
 fn ensure(holds: Bool, rule: Str) {
-  if not holds { panic("it's not true that {rule}") }
+  if holds { return }
+  Console.print("it's not true that {rule}")
+  panic("a check failed")
+}
+
+fn add_largest_card(board: Str) -> Text {
+  labels = List.filled_by(8, i => "{i}".repeat(32)).join(",")
+  "ADD {board} todo {labels} {"x".repeat(256)}"
 }
 
 fn fill_board(port: net.Port) {
-  labels = List.filled_by(8, i => "{i}".repeat(32)).join(",")
-  adds = List.filled(card_count + 1, "ADD t todo {labels} {"x".repeat(256)}")
+  adds = List.filled(card_count + 1, add_largest_card("t"))
   _ = converse(port, ["CREATE t todo doing:{doing_limit} done"])
   replies = converse(port, adds)
   ensure(count(replies, "OK") == card_count and count(replies, "ERR quota") == 1, "the board fills")
@@ -120,6 +128,26 @@ fn fill_server(port: net.Port) {
   ensure(converse(port, ["CREATE late todo done"]) == ["OK revision=0"], "there's room again")
 }
 
+// Other teams add small boards, until there's no memory for more.
+fn fill_memory(port: net.Port) {
+  _ = tasks.map_index(8, team => {
+    for number in 0..1_000 {
+      board = "m{team}-{number}"
+      requests = ["CREATE {board} todo done"] + List.filled(20, add_largest_card(board))
+      if converse(port, requests).has("ERR unsaved") { return }
+    }
+
+    panic("the memory never filled")
+  })
+}
+
+fn work_with_full_memory(port: net.Port) {
+  for request in ["MOVE t 200 todo", "REMOVE t 201"] {
+    lines = converse(port, [request]) catch _ { [] }
+    ensure(count(lines, "OK") == 1, "`{request}` works when memory is full")
+  }
+}
+
 fn main() {
   port = settings.port("PORT") else panic("PORT isn't set")
   first = start_server(port)
@@ -136,4 +164,9 @@ fn main() {
   third = start_server(port, few_files)
   fill_server(port)
   ensure(exec.stop(third, :term, 10s) is :exited(0), "the server stops cleanly")
+
+  fourth = start_server(port, memory: little_memory)
+  fill_memory(port)
+  work_with_full_memory(port)
+  ensure(exec.stop(fourth, :term, 10s) is :exited(0), "the server stops cleanly")
 }
