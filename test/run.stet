@@ -13,6 +13,7 @@ const crowd_size = 40
 const doing_limit = 5
 const few_files = 64
 const little_memory = "48M"
+const less_memory = "45M"
 
 // The server takes as many clients as it has files for.
 fn start_server(port: net.Port, max_files: Int = 256, memory: Str = "1G") -> exec.Child {
@@ -141,10 +142,32 @@ fn fill_memory(port: net.Port) {
   })
 }
 
-fn work_with_full_memory(port: net.Port) {
-  for request in ["MOVE t 200 todo", "REMOVE t 201"] {
+// Tries each kind of request that adds nothing, on this card of the largest board.
+fn work_with_full_memory(port: net.Port, card: Int) {
+  for request in [
+    "WATCH t",
+    "MOVE t {card} todo",
+    "LIMIT t doing {card}",
+    "UNLABEL t {card} {"0".repeat(32)}",
+    "UNBLOCK t 100 {card}",
+    "REMOVE t {card}",
+  ] {
     lines = converse(port, [request]) catch _ { [] }
     ensure(count(lines, "OK") == 1, "`{request}` works when memory is full")
+  }
+}
+
+// Tries each of the other kinds. Any that got through could use up the room that the rest need.
+fn add_with_full_memory(port: net.Port) {
+  for request in [
+    "CREATE more todo done",
+    "ADD t todo - More",
+    "TITLE t 103 A longer title",
+    "LABEL late 1 bug",
+    "BLOCK t 300 301",
+  ] {
+    lines = converse(port, [request]) catch _ { [] }
+    ensure(lines == ["ERR unsaved"], "`{request}` is refused when memory is full")
   }
 }
 
@@ -166,7 +189,14 @@ fn main() {
   ensure(exec.stop(third, :term, 10s) is :exited(0), "the server stops cleanly")
 
   fourth = start_server(port, memory: little_memory)
+  ensure(count(converse(port, ["ADD late todo - Plan"]), "OK") == 1, "there's memory at first")
   fill_memory(port)
-  work_with_full_memory(port)
+  work_with_full_memory(port, 110)
   ensure(exec.stop(fourth, :term, 10s) is :exited(0), "the server stops cleanly")
+
+  // With a little less, memory stays full however much the restart has freed.
+  fifth = start_server(port, memory: less_memory)
+  add_with_full_memory(port)
+  work_with_full_memory(port, 111)
+  ensure(exec.stop(fifth, :term, 10s) is :exited(0), "the server stops cleanly")
 }
