@@ -34,6 +34,9 @@ SPEC.md is a short brief. These are the guesses that its owner is likeliest to w
 - A card that's dragged gets a `SHIFT` even if it ends up in the same place in your view.
 - A card's blockers are listed by number even if your view hides them.
 - A title can't be blank, or hold a control character or a mark that changes the direction of text.
+- Memory is full once boards and viewers come within 12 MB of 70% of the server's limit (`STET_MEMORY`,
+  or else the container's or the machine's). Every `CREATE`, `ADD`, `TITLE`, `LABEL` and `BLOCK` then
+  gets `ERR unsaved`. The other requests still work, so cards can be removed to make room.
 - A line may have 4,096 bytes. An empty one isn't a request, so it closes the connection.
 - A connection that isn't watching is closed after 10 minutes of silence. A viewer may stay silent, but
   is dropped if an update has been stuck unread for a minute.

@@ -19,6 +19,14 @@ pub type Command =
   | block(card: CardId, blocker: CardId)
   | unblock(card: CardId, blocker: CardId)
 
+// Whether it may leave the server holding more than it did.
+pub fn Command.may_add_data(self) -> Bool {
+  match self {
+    :create(_) | :add(_, _, _) | :set_title(_, _) | :label(_, _) | :block(_, _) => true
+    :set_limit(_, _) | :move(_, _, _) | :remove(_) | :unlabel(_, _) | :unblock(_, _) => false
+  }
+}
+
 pub fn parse(line: [u8]) -> Request {
   claim never panics
 

@@ -12,3 +12,4 @@ pub type Refusal =
   | needed     // The card can't be reopened, because it blocks a finished one.
   | cycle      // The card would block itself, so it could never be finished.
   | quota      // The server or the board has no room for more.
+  | unsaved    // The change couldn't be saved.

@@ -1,16 +1,22 @@
 // Handles one connection. A change gets its reply only once it's safely on disk.
 import error
 import net
+import server/config
 import server/listener
 import server/rules
 import ./commands
-import ./protocol
+import ./protocol { Command }
 import ./refusal { Refusal }
 import ./replies
 import ./state { database }
 import ./viewer { Viewer }
+import ./words { Name }
 
 const max_line_size = 4_096
+
+// Room for the program's code, and for changing and saving the largest board. If data could fill
+// this too, no card on that board could be moved, or even removed to make room.
+const working_memory = 12 << 20
 
 pub const options: listener.Options = listener.Options {
   idle_timeout: 10m,
@@ -64,9 +70,18 @@ fn respond(edit connection: listener.Connection, edit watching: Viewer?, line: [
     }
     :change(board, command) => {
       connection.flush()  // Earlier replies shouldn't wait for the disk.
-      database.change(rules.no_caller(), (state, _) => commands.run(edit state, board, command))
+      save_change(board, command)
     }
   }
+}
+
+fn save_change(board: Name, command: Command) -> Text {
+  if command.may_add_data() and not config.has_memory_for_growth(working_memory) {
+    Log.line("can't save a change: memory is full")
+    fail Refusal.unsaved
+  }
+
+  database.change(rules.no_caller(), (state, _) => commands.run(edit state, board, command))
 }
 
 pub fn send_goodbye(socket: net.Conn, reason: listener.EndReason) {
