@@ -338,12 +338,12 @@ test "a viewer is dropped once an update has been stuck unread for a minute, and
 
 // ## Failures
 
-test "a move that can't be saved is shown to nobody" {
+test "a move that can't be saved is told where its card is, and is shown to nobody" {
   with_server(() => {
     set_up(bug_board)
     _ = send("bob", "WATCH t")
     set_disk_fault(:full)
-    expect send("ann", "MOVE t 1 doing") == ["ERR unsaved"]
+    expect send("ann", "MOVE t 1 doing") == ["ERR unsaved card=1 column=todo position=0 revision=3"]
     expect receive("bob") == []
 
     set_disk_fault(:ok)
