@@ -374,10 +374,24 @@ test "whatever fails, a card is in one place, and a move that was confirmed or s
 
     picture = fresh_picture("newcomer", "WATCH t")
     if picture == ["todo -: ", "done -: 1 - - A"] {
-      expect reply != ["ERR unsaved"]
+      expect not reply.any(line => line.starts_with("ERR unsaved"))
     } else {
       expect picture == ["todo -: 1 - - A", "done -: "]
       expect not (reply + pushed).any(line => line.starts_with("OK") or line.starts_with("SHIFT"))
+    }
+  })
+}
+
+// Only the last of these moves is valid. After `unsure`, nobody knows where the card is.
+test "whatever fails, and whatever the reason, a refused move says where its card is" {
+  with_server(() => {
+    set_up(bug_board + ["MOVE t 2 doing"])
+    targets = ["later", "doing", "done seen=0", "done"]
+    replies = simulate(() => targets.flat_map(target => send("ann", "MOVE t 3 {target}")))
+    for reply in replies {
+      if reply.starts_with("ERR") and reply != "ERR unsure" {
+        expect reply.ends_with(" card=3 column=todo position=1 revision=4")
+      }
     }
   })
 }
