@@ -52,8 +52,8 @@ A name has up to 32 of `a-z`, `0-9`, `_` and `-`, and doesn't begin with `-`. A 
 bytes. The server holds 10,000 boards of 2,000 cards, and a card has up to 8 labels and 32 blockers.
 
 Each change raises its board's *revision* by one. `ADD` and `MOVE` reply with where the card is, and
-so does a `MOVE` that's refused as `stale`, `blocked`, `needed`, `full` or `no_column`. That position
-is on the full board, and 0 is the top.
+so does a `MOVE` that's refused as `stale`, `blocked`, `needed`, `full`, `no_column` or `unsaved`, if
+there's such a card. That position is on the full board, and 0 is the top.
 
 | `ERR` | Why |
 |-|-|
@@ -65,7 +65,7 @@ is on the full board, and 0 is the top.
 | `no_board`, `no_column`, `no_card`, `exists` | The request names something that's missing, or a board that's already there. |
 | `quota` | It would go over one of the counts above. |
 | `bad`, `unknown` | The arguments are malformed, or it isn't a request. `unknown` closes the connection. |
-| `unsaved`, `unsure` | Saving failed, as on a full disk. After `unsure`, or no reply at all, look at the board before you try again. |
+| `unsaved`, `unsure` | Saving failed, as when the disk or the memory is full. After `unsure`, or no reply at all, look at the board before you try again. |
 
 Before it hangs up, the server may send `BYE` and `busy` (it has no room for this client), `stopping`,
 `idle` or `too_long`.

@@ -84,6 +84,17 @@ fn apply(edit board: Board, command: Command) -> Text {
   replies.ok(board.revision)
 }
 
+// Returns the reply to a command that couldn't be saved. A move is told where its card still is, if
+// there's such a card.
+pub fn refuse_unsaved(saved: State, name: Name, command: Command) -> Text {
+  :move(id, _, _) = command else return replies.refused(:unsaved)
+  location = saved.board(name).locate(id) catch :no_board | :no_card {
+    return replies.refused(:unsaved)
+  }
+
+  replies.refused_move(RefusedMove { reason: :unsaved, location })
+}
+
 spec fn is_valid(state: State, name: Name, command: Command) -> Bool {
   if state.row(name) is some(board) { return allows(board, command) }
   command is :create(columns) and allows_columns(columns) and state.board_count() < 10_000

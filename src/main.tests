@@ -352,6 +352,16 @@ test "a move that can't be saved is told where its card is, and is shown to nobo
   })
 }
 
+test "a request that can't be saved gets no position unless it's a move of a real card" {
+  request = each("ADD t todo - Plan", "REMOVE t 1", "MOVE t 9 done", "MOVE nowhere 1 done")
+  with_server(() => {
+    set_up(bug_board)
+    set_disk_fault(:error)
+    expect send("ann", "MOVE t 1 doing") == ["ERR unsure"]
+    expect send("bob", request) == ["ERR unsaved"]
+  })
+}
+
 test "neither a view nor a refusal tells of a move that's still being saved" {
   with_server(() => {
     set_up(bug_board)

@@ -36,10 +36,6 @@ pub fn handle_connection(edit connection: listener.Connection) {
         Refusal(:unknown) => return connection.send("ERR unknown\n")
         Refusal(reason) => replies.refused(reason)
         replies.RefusedMove(move) => replies.refused_move(move)
-        error.Error(failure) => {
-          Log.line("can't save a change: {failure}")
-          if failure.had_no_effect() { "ERR unsaved" } else { "ERR unsure" }
-        }
         listener.EndReason(reason) => fail reason
       }
     }
@@ -78,10 +74,16 @@ fn respond(edit connection: listener.Connection, edit watching: Viewer?, line: [
 fn save_change(board: Name, command: Command) -> Text {
   if command.may_add_data() and not config.has_memory_for_growth(working_memory) {
     Log.line("can't save a change: memory is full")
-    fail Refusal.unsaved
+    return commands.refuse_unsaved(database.state(), board, command)
   }
 
-  database.change(rules.no_caller(), (state, _) => commands.run(edit state, board, command))
+  database.change(rules.no_caller(), (state, _) => {
+    commands.run(edit state, board, command)
+  }) catch error.Error(failure) {
+    Log.line("can't save a change: {failure}")
+    if not failure.had_no_effect() { return "ERR unsure" }
+    commands.refuse_unsaved(database.state(), board, command)
+  }
 }
 
 pub fn send_goodbye(socket: net.Conn, reason: listener.EndReason) {
