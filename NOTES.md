@@ -38,5 +38,7 @@ SPEC.md is a short brief. These are the guesses that its owner is likeliest to w
   or else the container's or the machine's). Every `CREATE`, `ADD`, `TITLE`, `LABEL` and `BLOCK` then
   gets `ERR unsaved`. The other requests still work, so cards can be removed to make room.
 - A line may have 4,096 bytes. An empty one isn't a request, so it closes the connection.
+- A line that's still unfinished after 30 seconds gets `BYE idle`, and isn't run. For a viewer, each
+  update starts that time again.
 - A connection that isn't watching is closed after 10 minutes of silence. A viewer may stay silent, but
   is dropped if an update has been stuck unread for a minute.

@@ -96,6 +96,20 @@ test "a connection may be silent for 10 minutes" {
   })
 }
 
+test "a line has 30 seconds to arrive, whether or not its sender is watching" {
+  is_watching = each(false, true)
+  with_server(() => {
+    set_up(["CREATE t todo done"])
+    if is_watching { _ = send("ann", "WATCH t") }
+    expect exchange("ann", "ADD t todo - Pl") == []
+    wait(15s)
+    expect receive("ann") == []
+    wait(10s)
+    expect receive("ann") == ["BYE idle"]
+    expect send("bob", "WATCH t")[0] == "VIEW revision=0 lines=2"
+  })
+}
+
 fn set_up(requests: [Str]) {
   for request in requests {
     expect send("owner", request) is [reply] and reply.starts_with("OK")
