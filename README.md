@@ -128,7 +128,7 @@ For a viewer:
 - A view is the full board with the other cards removed. From any earlier view, following the update
   gives exactly the current view's cards, in order, and it carries no card that the view hides.
 
-No line makes the parser panic, and no board makes the search for a cycle panic.
+No line makes the parser panic, and no board makes the search for a cycle panic or run forever.
 
 The proofs assume that Stet's store gives back the rows that were put in it.
 

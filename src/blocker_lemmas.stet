@@ -1,4 +1,5 @@
-// Lemmas for the proof that blockers form no cycle. A link is one card blocking another.
+// Lemmas for the proofs that blockers form no cycle, and that the search for one ends. A link is
+// one card blocking another.
 part of blockers
 
 pub proof fn fewer_links_make_no_cycle(was: [Frozen<Card>], now: [Frozen<Card>]) {
@@ -65,4 +66,16 @@ proof fn was_already_stuck(
     prove if group.has(blocker) { members.has(blocker) and is_stuck(was, members) }
     prove if not group.has(blocker) { is_stuck(was, group) }
   }
+}
+
+proof fn fewer_outside(cards: [Frozen<Card>], was: Set<CardId>, now: Set<CardId>, id: CardId) {
+  require every each in was { now.has(each) }
+  require now.has(id)
+  decreases cards.size
+  claim count_outside(cards, now) <= count_outside(cards, was)
+  claim if has_card(cards, id) and not was.has(id) {
+    count_outside(cards, now) < count_outside(cards, was)
+  }
+
+  if cards.size > 0 { fewer_outside(cards[..cards.size - 1], was, now, id) }
 }

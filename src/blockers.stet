@@ -35,6 +35,7 @@ pub fn depends_on(cards: [Frozen<Card>], start: CardId, target: CardId) -> Bool 
   proved require cards.size <= max_cards, has_unique_ids(cards)
   proved require are_on_board(cards), has_card(cards, start)
   claim never panics
+  claim terminates
   claim result == leads_to(cards, start, target)
 
   by_id = Map.of(cards, card => (card.id, card))
@@ -42,6 +43,7 @@ pub fn depends_on(cards: [Frozen<Card>], start: CardId, target: CardId) -> Bool 
   prove every id, card in by_id { cards.has(card) and card.id == id }
   var reached = Set.of([start]), to_visit: List<CardId> = [start]
   while to_visit.pop() is some(id) {
+    decreases count_outside(cards, reached) + to_visit.size
     invariant every next in to_visit { has_card(cards, next) and reached.has(next) }
     invariant reached.has(start)
     invariant every next in reached { leads_to(cards, start, next) }
@@ -54,7 +56,9 @@ pub fn depends_on(cards: [Frozen<Card>], start: CardId, target: CardId) -> Bool 
 
     if id == target { return true }
     card = by_id.get(id) else panic("a blocker is a card on the same board")
+    spec work_left = count_outside(cards, reached) + to_visit.size
     for done, blocker in card.blockers {
+      invariant count_outside(cards, reached) + to_visit.size <= work_left
       invariant every next in to_visit { has_card(cards, next) and reached.has(next) }
       invariant reached.has(start) and reached.has(id)
       invariant every next in reached { leads_to(cards, start, next) }
@@ -66,7 +70,9 @@ pub fn depends_on(cards: [Frozen<Card>], start: CardId, target: CardId) -> Bool 
         }
       }
 
+      spec earlier = reached
       if reached.add(blocker) { to_visit.push(blocker) }
+      proof fewer_outside(cards, earlier, reached, blocker)
     }
   }
 
@@ -79,6 +85,10 @@ pub fn depends_on(cards: [Frozen<Card>], start: CardId, target: CardId) -> Bool 
 // Whether `blocker` directly blocks the card `id`.
 pub spec fn blocks(cards: [Frozen<Card>], blocker: CardId, id: CardId) -> Bool {
   any card in cards { card.id == id and card.blockers.has(blocker) }
+}
+
+spec fn count_outside(cards: [Frozen<Card>], group: Set<CardId>) -> Int {
+  cards.count(card => not group.has(card.id))
 }
 
 // Whether a group has all the blockers of its members.
