@@ -63,7 +63,10 @@ proof fn was_already_stuck(
   claim if is_stuck(now, group) { is_stuck(was, members) or is_stuck(was, group) }
 
   if is_stuck(now, group) {
+    // Either the group has the new blocker, and the members that it leads to were stuck,
     prove if group.has(blocker) { members.has(blocker) and is_stuck(was, members) }
+
+    // or the new link plays no part, and the whole group was.
     prove if not group.has(blocker) { is_stuck(was, group) }
   }
 }

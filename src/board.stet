@@ -341,11 +341,9 @@ pub fn Board.move(edit self, id: CardId, column_name: Name, gap: Gap) {
   spec others = @cards
   to = placement.drop_card(edit @cards, moved, gap)
   proof card.all_but_one(@cards, to)
-  prove every at, card in @cards { (card.id == id) == (at == to) }
   prove @cards[..to] + @cards[to + 1..] == others
   proof card.removal_keeps_others(old @cards, from)
   proof card.removal_keeps_others(@cards, to)
-  prove every other: CardId { has_card(@cards, other) == has_card(old @cards, other) }
   prove blockers.are_on_board(@cards)
   proof blockers.fewer_links_make_no_cycle(old @cards, @cards)
 }
