@@ -6,11 +6,23 @@ SPEC.md is a short brief. These are the guesses that its owner is likeliest to w
 - **Who wins when two people drag the same card?** The first to arrive, if the moves say which
   revision their senders saw. The second is refused, and told where the card is. A move that doesn't
   say is never refused for being late.
+- **Should a card follow its only neighbor?** It does. If I drop a card at the top, above card 1, just
+  as someone drags card 1 to the bottom, mine lands down there with it. The same goes for a drop at the
+  bottom. The alternative is to ignore a lone neighbor that was moved since `seen`.
+- **Which position should a refused move give?** It's the one on the full board, even for someone who's
+  viewing one label. The alternative is to add the position in their view.
 - **What does "finished" mean?** A card is finished while it's in its board's last column.
 - **May a finished card be reopened?** Yes, unless a finished card is blocked by it. That one has to
   be reopened first.
 - **May a limit be set below what a column holds?** No, so a column is never over its limit.
-- **Who may use a board?** Anyone who can reach the port. The brief mentions no accounts.
+- **Who may use a board?** Anyone who can reach the port. The brief mentions no accounts. So one
+  stranger can remove any card, take every connection, or use up all 10,000 boards for good, since a
+  board can't be removed. The alternative is a token, and a request that removes a board.
+- **Which invisible characters may a title have?** A mark that changes the direction of text is
+  refused, though pasted Hebrew or Arabic often has one. A title of just a soft hyphen is accepted,
+  though it looks blank.
+- **How large is a meeting?** The design suits tens of people on a board, and is slow for hundreds on
+  the largest one (README.md has the times). The alternative is to save and compare single cards.
 
 ## Rules that always hold
 1. Every card is in exactly one column. Dragging one never loses, copies or reorders another, and nor

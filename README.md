@@ -49,7 +49,8 @@ A request is a line of UTF-8, with one space between words. Each gets one `OK` o
 | `WATCH board [label]` | Sends the board, or its cards with that label, and keeps that view current. It replaces the connection's last `WATCH`. |
 
 A name has up to 32 of `a-z`, `0-9`, `_` and `-`, and doesn't begin with `-`. A title has up to 256
-bytes. The server holds 10,000 boards of 2,000 cards, and a card has up to 8 labels and 32 blockers.
+bytes. The server holds up to 10,000 boards of 2,000 cards, as far as its memory allows. A card has up to
+8 labels and 32 blockers.
 
 Each change raises its board's *revision* by one. `ADD` and `MOVE` reply with where the card is, and
 so does a `MOVE` that's refused as `stale`, `blocked`, `needed`, `full`, `no_column` or `unsaved`, if
@@ -121,8 +122,8 @@ For each request other than `WATCH`, once it has been parsed and until it's save
   and changes nothing.
 - It leaves the other boards alone, and no card leaves its board except the one that `REMOVE` names.
 - A new board's revision is 0, each change adds exactly one, and its `OK` line ends with that revision.
-- The column and position that go into the reply to a `MOVE` are the card's true ones, even if it's
-  refused.
+- The column and position that are worked out for the reply to a `MOVE` are the card's true ones, even
+  if the board refuses it.
 
 For a viewer:
 - A view is the full board with the other cards removed. From any earlier view, following the update
@@ -130,20 +131,24 @@ For a viewer:
 
 No line makes the parser panic, and no board makes the search for a cycle panic or run forever.
 
-The proofs assume that Stet's store gives back the rows that were put in it.
+The proofs assume that Stet's store gives back the rows that were put in it, and that memory doesn't
+run out.
 
 ## What's only tested
 - That a line is parsed as the request that it spells, and that its arguments reach the right change.
-- The rest of the text of replies and updates, including the card and position in a reply to `ADD`, and
-  sending each update when it's due.
+- The text of replies and updates, apart from the revision on the `OK` line of a change.
+- The card and position in a reply to `ADD`, or to a move that's `unsaved`.
+- That each viewer is sent the updates for their own board and label, when they're due.
 - Which reason a refusal gives, whether an update says `ENTER`, `SHIFT` or `EDIT`, and its `COLUMN` lines.
+- That an update leaves out the cards that haven't changed, so changes to hidden cards send nothing.
 - That requests which arrive together are carried out one at a time.
 - That a change which was confirmed or shown survives a crash, a power loss or a failing disk.
-- The longest line, the time limits for a silent client and a stuck viewer, and each `BYE`.
+- That cards can still be moved and removed when boards have filled the memory.
+- The longest line, the time limits for a line, a silent client and a stuck viewer, and each `BYE`.
 
 The tests compare the server with a plain model, on one board and on two, and run it with racing clients
 and simulated faults. test/run.stet runs the built server with the largest board, and fills it with
-clients.
+clients and with cards.
 
 ## What's checked as it runs
 - On every save: no board is removed, and one that changes gets the next revision. This is proved too.
@@ -152,7 +157,9 @@ clients.
 
 ## Limits of the design
 A board is saved and compared whole. On a test machine, a move took about 1 ms with 200 cards and 20
-viewers. With 2,000 cards it took 10 to 15 ms, and about 200 ms if 500 people were watching.
+viewers. With 2,000 cards it took 10 to 15 ms, and about 200 ms if 500 people were watching. When all
+500 dragged at once, it took over half a minute to answer them. The largest cards take about 1 KB of
+memory each.
 
 A board's columns are fixed when it's created, and a board can't be removed.
 

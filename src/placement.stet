@@ -33,7 +33,7 @@ spec fn position_in(stack: [Frozen<Card>], id: CardId?) -> Int? {
   stack.find_where(card => card.id == id)
 }
 
-// Whatever has happened since I looked, my card doesn't end up far from where I dropped it.
+// My card lands next to a neighbor that's still in the column, wherever in it that one is by now.
 pub proof fn lands_by_a_neighbor(stack: [Frozen<Card>], gap: Gap) {
   spec at = landing(stack, gap)
   claim 0 <= at <= stack.size
