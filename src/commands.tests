@@ -161,6 +161,50 @@ test "when the neighbors have crossed, the card stays with the one that was stil
     == "3 1 2 5 4 | 6 |"
 }
 
+// Returns the last reply. Cards 1 to 9 start in todo, at revision 9.
+fn reply_on_nine_cards(lines: [Str]) -> Text {
+  var state = state_after(["CREATE t todo done"]), reply = ""
+  for _ in 0..9 { _ = send(edit state, "ADD t todo - Task") }
+  for line in lines { reply = send(edit state, line) }
+  reply
+}
+
+test "a card that's dropped at the top or the bottom stays there if its neighbor is dragged away" {
+  expect reply_on_nine_cards(["MOVE t 1 todo", "MOVE t 9 todo before=1 seen=9"])
+    == "OK card=9 column=todo position=0 revision=11"
+  expect reply_on_nine_cards(["MOVE t 9 todo before=1", "MOVE t 2 todo after=9 seen=9"])
+    == "OK card=2 column=todo position=8 revision=11"
+}
+
+test "a card follows its only neighbor if that one's move was seen, or there's no `seen`" {
+  seen = each(" seen=10", "")
+  expect reply_on_nine_cards(["MOVE t 1 todo", "MOVE t 9 todo before=1{seen}"])
+    == "OK card=9 column=todo position=7 revision=11"
+  expect reply_on_nine_cards(["MOVE t 9 todo before=1", "MOVE t 2 todo after=9{seen}"])
+    == "OK card=2 column=todo position=1 revision=11"
+}
+
+test "a lone neighbor is ignored if it was added since `seen`" {
+  expect reply_on_nine_cards(["MOVE t 5 todo before=9 seen=8"])
+    == "OK card=5 column=todo position=0 revision=10"
+}
+
+test "a card goes last if one neighbor has left the column and the other has been moved" {
+  expect reply_on_nine_cards([
+    "MOVE t 4 done",
+    "MOVE t 5 todo before=1",
+    "MOVE t 7 todo after=4 before=5 seen=9",
+  ]) == "OK card=7 column=todo position=7 revision=12"
+}
+
+test "a card lands between two neighbors that have both been moved, if they're still in order" {
+  expect reply_on_nine_cards([
+    "MOVE t 4 todo before=1",
+    "MOVE t 5 todo after=4",
+    "MOVE t 7 todo after=4 before=5 seen=9",
+  ]) == "OK card=7 column=todo position=1 revision=12"
+}
+
 test "two cards that are dropped into one gap both land in it" {
   expect layout_after([
     "MOVE t 5 todo after=1 before=2 seen=6",
