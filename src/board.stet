@@ -4,8 +4,8 @@ part board_allows
 import server/store
 import ./blockers
 import ./card {
-  Card, CardId, Cards, all_but, has_card, has_unique_ids, in_column, is_above, is_edited, max_cards,
-  same_places, with_one,
+  Card, CardId, Cards, all_but, has_card, has_unique_ids, in_column, is_above, is_at_bottom,
+  is_at_top, is_edited, max_cards, same_places, was_moved_since, with_one,
 }
 import ./placement { Gap }
 import ./refusal { Refusal }
@@ -315,6 +315,15 @@ pub fn Board.move(edit self, id: CardId, column_name: Name, gap: Gap) {
         and gap.before != id {
       is_above(@cards, target, gap.after, id) and is_above(@cards, target, id, gap.before)
     }
+  }
+
+  // **Ends.** A drop at the top or the bottom stays there if its neighbor has been moved since.
+  claim if succeeds and gap.after is none and was_moved_since(old @cards, gap.before, gap.seen) {
+    is_at_top(@cards, id)
+  }
+
+  claim if succeeds and gap.before is none and was_moved_since(old @cards, gap.after, gap.seen) {
+    is_at_bottom(@cards, id)
   }
 
   // **Landing.** Its position is the one that README.md gives, whichever neighbors are left.

@@ -46,6 +46,23 @@ pub spec fn is_at(cards: [Frozen<Card>], at: Int, column: Int, id: CardId?) -> B
   0 <= at < cards.size and cards[at].id == id and cards[at].column == column
 }
 
+pub spec fn is_at_top(cards: [Frozen<Card>], id: CardId) -> Bool {
+  every at, card in cards {
+    card.id != id or in_column(cards[..at], card.column).is_empty()
+  }
+}
+
+pub spec fn is_at_bottom(cards: [Frozen<Card>], id: CardId) -> Bool {
+  every at, card in cards {
+    card.id != id or in_column(cards[at + 1..], card.column).is_empty()
+  }
+}
+
+// Adding a card counts as moving it.
+pub spec fn was_moved_since(cards: [Frozen<Card>], id: CardId?, seen: Int?) -> Bool {
+  seen is some(revision) and any card in cards { card.id == id and card.placed_at > revision }
+}
+
 // Whether these are the same cards in the same places, whatever their titles, labels and blockers.
 pub spec fn same_places(now: [Frozen<Card>], was: [Frozen<Card>]) -> Bool {
   now.size == was.size and every at, card in now {

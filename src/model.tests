@@ -146,7 +146,14 @@ fn Model.move(edit self, id: Int, to: Int, after: Int?, before: Int?, seen: Int?
 }
 
 fn Model.spot(self, cards: [Int], after: Int?, before: Int?, seen: Int?) -> Int {
-  (upper, lower) = (cards.find_where(it => it == after), cards.find_where(it => it == before))
+  var upper = cards.find_where(it => it == after), lower = cards.find_where(it => it == before)
+  if (upper is none) != (lower is none) and (upper else lower) is some(lone) {
+    if @note(cards[lone]).moved > (seen else @revision) {
+      upper = none
+      lower = none
+    }
+  }
+
   if upper is some(i) and lower is some(j) {
     is_disturbed = j < i or @note(cards[i]).moved > (seen else @revision)
     if is_disturbed and @note(cards[j]).moved < @note(cards[i]).moved { return j }
