@@ -6,9 +6,6 @@ SPEC.md is a short brief. These are the guesses that its owner is likeliest to w
 - **Who wins when two people drag the same card?** The first to arrive, if the moves say which
   revision their senders saw. The second is refused, and told where the card is. A move that doesn't
   say is never refused for being late.
-- **Should a card follow its only neighbor?** It does. If I drop a card at the top, above card 1, just
-  as someone drags card 1 to the bottom, mine lands down there with it. The same goes for a drop at the
-  bottom. The alternative is to ignore a lone neighbor that was moved since `seen`.
 - **Which position should a refused move give?** It's the one on the full board, even for someone who's
   viewing one label. The alternative is to add the position in their view.
 - **What does "finished" mean?** A card is finished while it's in its board's last column.
@@ -37,6 +34,8 @@ SPEC.md is a short brief. These are the guesses that its owner is likeliest to w
 8. Every blocker is a card on the same board, and no cards block each other in a circle.
 9. A request changes only the board that it names, and a valid one is refused only if it can't be saved.
 10. Each change raises its board's revision by exactly one, and its reply gives that revision.
+11. When I say what I saw, a card that I drop at the top or the bottom of a column isn't carried off by
+    a neighbor that someone has moved since.
 
 ## Other rules that a user would notice
 - If a move has several things wrong with it, the reason is the first of `stale`, `blocked`, `needed`

@@ -78,7 +78,8 @@ your screen showed when the drag began. Send it, or you may undo a move that you
 A neighbor is ignored if it's no longer in that column.
 - With both left, the card lands right below `after`. But if they've crossed, or `after` was moved
   since `seen`, it lands next to whichever has been still for longer.
-- With one left, it lands next to that one.
+- With one left, it lands next to that one. But if that one was moved or added since `seen`, it's
+  ignored too.
 - With neither, it goes to the top if you sent only `before`, and otherwise to the bottom.
 
 A move is refused only if it's stale, or if it changes the card's column and is `blocked`, `needed` or
@@ -113,7 +114,10 @@ For each change to a board:
 - A move puts its card in the column that was asked for. It keeps that card's title, labels and
   blockers, and it loses, changes and reorders no other card.
 - The card lands exactly as "Where a card lands" says. So it's between its neighbors if both are still
-  in that column and in that order, and it touches one of them if either is still there.
+  in that column and in that order. It touches one of them if both are still there, or if one is and
+  hasn't been moved since `seen`.
+- A card that's dropped at the top or the bottom of a column lands there if its neighbor has been moved
+  since `seen`.
 - A move that sends `seen` never undoes a later move of its card.
 
 For each request other than `WATCH`, once it has been parsed and until it's saved:

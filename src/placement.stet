@@ -1,7 +1,7 @@
 // Chooses where a dragged card lands.
 part placement_lemmas
 
-import ./card { Card, CardId, Cards, has_unique_ids, in_column, is_above, is_at }
+import ./card { Card, CardId, Cards, has_unique_ids, in_column, is_above, is_at, was_moved_since }
 
 // The cards that someone dropped a card between, as their screen showed them. There may be hidden
 // cards in the gap, and either neighbor may have moved since, or been removed.
@@ -16,28 +16,37 @@ pub data Gap {
 pub spec fn landing(stack: [Frozen<Card>], gap: Gap) -> Int {
   match (position_in(stack, gap.after), position_in(stack, gap.before)) {
     (some(upper), some(lower)) => {
-      is_disturbed = lower < upper or (gap.seen is some(seen) and stack[upper].placed_at > seen)
+      is_disturbed = lower < upper or is_newer(stack[upper], gap.seen)
       if is_disturbed and stack[lower].placed_at < stack[upper].placed_at {
         lower
       } else {
         upper + 1
       }
     }
-    (some(upper), none) => upper + 1
-    (none, some(lower)) => lower
-    (none, none) => if gap.before is not none and gap.after is none { 0 } else { stack.size }
+    (some(upper), none) if not is_newer(stack[upper], gap.seen) => upper + 1
+    (none, some(lower)) if not is_newer(stack[lower], gap.seen) => lower
+    else => if gap.before is not none and gap.after is none { 0 } else { stack.size }
   }
+}
+
+spec fn is_newer(card: Frozen<Card>, seen: Int?) -> Bool {
+  seen is some(revision) and card.placed_at > revision
 }
 
 spec fn position_in(stack: [Frozen<Card>], id: CardId?) -> Int? {
   stack.find_where(card => card.id == id)
 }
 
-// My card lands next to a neighbor that's still in the column, wherever in it that one is by now.
+// My card lands next to a neighbor if both are still in the column, or if one is and it hasn't been
+// moved since I looked.
 pub proof fn lands_by_a_neighbor(stack: [Frozen<Card>], gap: Gap) {
   spec at = landing(stack, gap)
   claim 0 <= at <= stack.size
-  claim if stack.any(card => card.id == gap.after or card.id == gap.before) {
+  spec has_upper = stack.any(card => card.id == gap.after)
+  spec has_lower = stack.any(card => card.id == gap.before)
+  spec is_quiet = not was_moved_since(stack, gap.after, gap.seen)
+    and not was_moved_since(stack, gap.before, gap.seen)
+  claim if (has_upper and has_lower) or ((has_upper or has_lower) and is_quiet) {
     (at > 0 and stack[at - 1].id == gap.after) or (at < stack.size and stack[at].id == gap.before)
   }
 
@@ -64,6 +73,11 @@ pub fn drop_card(edit cards: Cards, take dragged: Card, gap: Gap) -> Size {
     is_above(cards, column, gap.after, id) and is_above(cards, column, id, gap.before)
   }
 
+  claim if gap.after is none and was_moved_since(old cards, gap.before, gap.seen) { result == 0 }
+  claim if gap.before is none and was_moved_since(old cards, gap.after, gap.seen) {
+    result == old cards.size
+  }
+
   to = choose_spot(cards, dragged.column, gap)
   cards.insert(to, Frozen.of(dragged))
   to
@@ -81,6 +95,11 @@ fn choose_spot(others: [Frozen<Card>], column: Size, gap: Gap) -> Size {
     }
   }
 
+  claim if gap.after is none and was_moved_since(others, gap.before, gap.seen) { result == 0 }
+  claim if gap.before is none and was_moved_since(others, gap.after, gap.seen) {
+    result == others.size
+  }
+
   proof neighbor_position(others, column, gap.after)
   proof neighbor_position(others, column, gap.before)
   was_dropped_at_top = gap.after is none and gap.before is not none
@@ -90,9 +109,9 @@ fn choose_spot(others: [Frozen<Card>], column: Size, gap: Gap) -> Size {
     } else {
       upper + 1
     }
-    (some(upper), none) => upper + 1
-    (none, some(lower)) => lower
-    (none, none) => if was_dropped_at_top { 0 } else { others.size }
+    (some(upper), none) if not has_moved_unseen(others[upper], gap.seen) => upper + 1
+    (none, some(lower)) if not has_moved_unseen(others[lower], gap.seen) => lower
+    else => if was_dropped_at_top { 0 } else { others.size }
   }
 }
 
@@ -100,9 +119,13 @@ fn choose_spot(others: [Frozen<Card>], column: Size, gap: Gap) -> Size {
 // that one has left if they've crossed, or if it was moved after the caller looked. Then the gap is
 // by the one that has been still for longer.
 fn has_strayed(others: [Frozen<Card>], upper: Size, lower: Size, seen: Int?) -> Bool {
-  moved_at = others[upper].placed_at
-  moved_unseen = seen is some(revision) and moved_at > revision
-  (upper > lower or moved_unseen) and moved_at > others[lower].placed_at
+  (upper > lower or has_moved_unseen(others[upper], seen))
+    and others[upper].placed_at > others[lower].placed_at
+}
+
+// Whether it was moved or added after the caller looked, so that it may be far from the gap.
+fn has_moved_unseen(neighbor: Frozen<Card>, seen: Int?) -> Bool {
+  seen is some(revision) and neighbor.placed_at > revision
 }
 
 // A neighbor only counts if it's still in the column.
