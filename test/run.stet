@@ -1,12 +1,11 @@
 // Runs the built server with the largest board, a crowd on real sockets, a kill, and more clients
 // and cards than it has room for. Tests of behavior, races and failures are in src/main.tests.
-//
-// It starts in an empty folder, with the program's path in PROGRAM and a free port in PORT.
 import exec
 import net
 import settings
 import tasks
 import server/listener
+import ./harness { add_largest_card, converse, count, ensure, fill_memory, start_server }
 
 const card_count = 2_000
 const crowd_size = 40
@@ -14,53 +13,6 @@ const doing_limit = 5
 const few_files = 64
 const little_memory = "48M"
 const less_memory = "45M"
-
-// The server takes as many clients as it has files for.
-fn start_server(port: net.Port, max_files: Int = 256, memory: Str = "1G") -> exec.Child {
-  program = Env.get("PROGRAM") else panic("PROGRAM isn't set")
-  script = `ulimit -n "$1" && STET_MEMORY="$3" exec "$0" --listen "$2"`
-  command = exec.any_program("/bin/sh", [
-    "-c",
-    script,
-    copy Str(program),
-    "{max_files}",
-    "127.0.0.1:{port}",
-    copy memory,
-  ])
-  :started(server) = exec.start(command, exec.Start { output: :pipe, error: :inherit })
-    else panic("the server didn't start")
-  if Exec.stream(server, :output)?.next() is none { panic("the server didn't start") }
-  server
-}
-
-// Sends the requests one at a time on a new connection, and returns every line that comes back.
-fn converse(port: net.Port, requests: [Text]) -> List<Text> {
-  socket = net.connect("127.0.0.1", port)
-  var connection = listener.wrap_outgoing(socket.id(), 60s), lines = List<Text>()
-  for request in requests {
-    connection.send("{request}\n")
-    loop {
-      line = connection.read_line(4_096).utf8_lossy()
-      lines.push(line)
-      if line.starts_with("OK") or line.starts_with("ERR") { break }
-    }
-  }
-
-  lines
-}
-
-fn count(lines: [Text], prefix: Str) -> Int { lines.count(line => line.starts_with(prefix)) }
-
-fn ensure(holds: Bool, rule: Str) {
-  if holds { return }
-  Console.print("it's not true that {rule}")
-  panic("a check failed")
-}
-
-fn add_largest_card(board: Str) -> Text {
-  labels = List.filled_by(8, i => "{i}".repeat(32)).join(",")
-  "ADD {board} todo {labels} {"x".repeat(256)}"
-}
 
 fn fill_board(port: net.Port) {
   adds = List.filled(card_count + 1, add_largest_card("t"))
@@ -127,19 +79,6 @@ fn fill_server(port: net.Port) {
   admitted.clear()
   _ = tasks.sleep(1s)
   ensure(converse(port, ["CREATE late todo done"]) == ["OK revision=0"], "there's room again")
-}
-
-// Other teams add small boards, until there's no memory for more.
-fn fill_memory(port: net.Port) {
-  _ = tasks.map_index(8, team => {
-    for number in 0..1_000 {
-      board = "m{team}-{number}"
-      requests = ["CREATE {board} todo done"] + List.filled(20, add_largest_card(board))
-      if converse(port, requests).has("ERR unsaved") { return }
-    }
-
-    panic("the memory never filled")
-  })
 }
 
 // Tries each kind of request that adds nothing, on this card of the largest board.

@@ -1,0 +1,66 @@
+// What the scripts share. Each starts in an empty folder, with the built program's path in PROGRAM
+// and a free port in PORT.
+import exec
+import net
+import tasks
+import server/listener
+
+// The server takes as many clients as it has files for.
+pub fn start_server(port: net.Port, max_files: Int = 256, memory: Str = "1G") -> exec.Child {
+  program = Env.get("PROGRAM") else panic("PROGRAM isn't set")
+  script = `ulimit -n "$1" && STET_MEMORY="$3" exec "$0" --listen "$2"`
+  command = exec.any_program("/bin/sh", [
+    "-c",
+    script,
+    copy Str(program),
+    "{max_files}",
+    "127.0.0.1:{port}",
+    copy memory,
+  ])
+  :started(server) = exec.start(command, exec.Start { output: :pipe, error: :inherit })
+    else panic("the server didn't start")
+  if Exec.stream(server, :output)?.next() is none { panic("the server didn't start") }
+  server
+}
+
+// Sends the requests one at a time on a new connection, and returns every line that comes back.
+pub fn converse(port: net.Port, requests: [Text]) -> List<Text> {
+  socket = net.connect("127.0.0.1", port)
+  var connection = listener.wrap_outgoing(socket.id(), 60s), lines = List<Text>()
+  for request in requests {
+    connection.send("{request}\n")
+    loop {
+      line = connection.read_line(4_096).utf8_lossy()
+      lines.push(line)
+      if line.starts_with("OK") or line.starts_with("ERR") { break }
+    }
+  }
+
+  lines
+}
+
+pub fn count(lines: [Text], prefix: Str) -> Int { lines.count(line => line.starts_with(prefix)) }
+
+pub fn ensure(holds: Bool, rule: Str) {
+  if holds { return }
+  Console.print("it's not true that {rule}")
+  panic("a check failed")
+}
+
+pub fn add_largest_card(board: Str) -> Text {
+  labels = List.filled_by(8, i => "{i}".repeat(32)).join(",")
+  "ADD {board} todo {labels} {"x".repeat(256)}"
+}
+
+// Other teams add small boards, until there's no memory for more.
+pub fn fill_memory(port: net.Port) {
+  _ = tasks.map_index(8, team => {
+    for number in 0..1_000 {
+      board = "m{team}-{number}"
+      requests = ["CREATE {board} todo done"] + List.filled(20, add_largest_card(board))
+      if converse(port, requests).has("ERR unsaved") { return }
+    }
+
+    panic("the memory never filled")
+  })
+}
