@@ -1,0 +1,79 @@
+// Someone who watches board t on a real socket, and drags cards within its first column.
+import net
+import server/listener
+import ./harness { ensure }
+
+pub type Attendee {
+  socket: net.Conn,
+  connection: listener.Connection,
+  pub readonly screen: List<Int> = [],  // The cards' numbers, from the top.
+  pub readonly revision: Int = 0,       // The one that the screen shows.
+  pub readonly is_in: Bool = false,
+  pub readonly confirmed: Int = 0,  // How many of their drags got OK.
+}
+
+pub fn Attendee.new(port: net.Port) -> Attendee {
+  socket = net.connect("127.0.0.1", port)
+  connection = listener.wrap_outgoing(socket.id(), 60s)
+  Attendee { socket, connection }
+}
+
+pub fn Attendee.watch(edit self) {
+  reply = @ask("WATCH t")
+  @is_in = reply.starts_with("OK ")
+  ensure(@is_in or reply == "BYE busy", "someone who arrives is let in or turned away: {reply}")
+}
+
+pub fn Attendee.drag(edit self, card: Int) {
+  reply = @ask("MOVE t {card} todo")
+  (outcome, place) = reply.cut_text(" card={card} column=todo ")
+  ensure(outcome is "OK" | "ERR unsaved", "a drag is confirmed, or told where its card is: {reply}")
+  if outcome == "OK" { @confirmed += 1 }
+
+  // The screen may already be newer than the reply.
+  if reply.ends_with(" revision={@revision}") {
+    ensure(place == "position={@position_of(card)} revision={@revision}", "the position is true")
+  }
+}
+
+// A view is brought up to date before each reply.
+pub fn Attendee.catch_up(edit self) {
+  ensure(@ask("WATCH nowhere") == "ERR no_board", "everyone keeps their connection")
+}
+
+fn Attendee.position_of(self, card: Int) -> Size { @screen.find(card) else panic("no such card") }
+
+// Returns the reply, and follows the updates that come before it.
+fn Attendee.ask(edit self, request: Str) -> Text {
+  {
+    @connection.send("{request}\n")
+    loop {
+      line = @read_line()
+      ["VIEW" | "UPDATE", revision, size] = line.split(' ').list() else return line
+      @follow(number(size))
+      @revision = number(revision)
+    }
+  } catch reason {
+    "the connection ended ({reason})"
+  }
+}
+
+fn Attendee.follow(edit self, line_count: Int) {
+  var placed = List<(Int, Int)>()
+  for _ in 0..line_count {
+    line = @read_line()
+    [kind, card, _, position, ..] = line.split(' ').list() else continue
+    if kind != "ENTER" { _ = @screen.remove(@position_of(number(card))) }
+    placed.push((number(position), number(card)))
+  }
+
+  for (position, card) in placed { @screen.insert(position, card) }
+}
+
+fn Attendee.read_line(edit self) -> Text { @connection.read_line(4_096).utf8_lossy() }
+
+// Reads "3" or "name=3".
+fn number(word: Str) -> Int {
+  (first, second) = word.cut('=')
+  (second else first).to_int() else panic("not a number")
+}

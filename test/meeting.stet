@@ -1,0 +1,63 @@
+// Holds meetings on the largest board, on a built server whose memory is full.
+import exec
+import net
+import settings
+import tasks
+import ./attendee { Attendee }
+import ./harness { add_largest_card, converse, count, ensure, fill_memory, start_server }
+
+const crowd_size = 55
+const least_memory = "32M"
+
+fn add_largest_board(port: net.Port) {
+  requests = ["CREATE t todo done"] + List.filled(2_000, add_largest_card("t"))
+  ensure(count(converse(port, requests), "OK") == requests.size, "the board fits")
+}
+
+fn newcomer(port: net.Port) -> Attendee {
+  var person = Attendee(port)
+  person.watch()
+  ensure(person.is_in, "there's room between meetings")
+  person
+}
+
+// Each person does what `take_part` says. Returns how many drags were confirmed.
+fn hold_meeting(port: net.Port, size: Int, take_part: concurrent fn(Int, edit Attendee)) -> Int {
+  first_revision = newcomer(port).revision
+  var people = List.filled_by(size, _ => Attendee(port))
+  tasks.each(edit people, (i, person) => take_part(i, edit person))
+
+  people.retain(person => person.is_in)
+  for edit person in people { person.catch_up() }
+  screens = people.map(person => person.screen)
+  confirmed = people.sum(person => person.confirmed)
+  people.clear()
+  _ = tasks.sleep(200ms)
+
+  late = newcomer(port)
+  ensure(late.revision == first_revision + confirmed, "just the confirmed drags were saved")
+  ensure(screens.all(screen => screen == late.screen), "everyone keeps their view")
+  confirmed
+}
+
+fn drag_at_once(port: net.Port) {
+  confirmed = hold_meeting(port, crowd_size, (i, person) => {
+    person.watch()
+    if person.is_in { person.drag(i + 1) }
+  })
+
+  ensure(confirmed > 0, "drags work when memory is full")
+}
+
+fn main() {
+  port = settings.port("PORT") else panic("PORT isn't set")
+  small = start_server(port, memory: least_memory)
+  add_largest_board(port)
+  drag_at_once(port)
+  ensure(exec.stop(small, :term, 10s) is :exited(0), "the server stops cleanly")
+
+  larger = start_server(port, memory: "64M")
+  fill_memory(port)
+  drag_at_once(port)
+  ensure(exec.stop(larger, :term, 10s) is :exited(0), "the server stops cleanly")
+}
