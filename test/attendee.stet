@@ -1,5 +1,6 @@
 // Someone who watches board t on a real socket, and drags cards within its first column.
 import net
+import tasks
 import server/listener
 import ./harness { ensure }
 
@@ -18,8 +19,8 @@ pub fn Attendee.new(port: net.Port) -> Attendee {
   Attendee { socket, connection }
 }
 
-pub fn Attendee.watch(edit self) {
-  reply = @ask("WATCH t")
+pub fn Attendee.watch(edit self, pause_before_reading: Duration = 0s) {
+  reply = @ask("WATCH t", pause_before_reading)
   @is_in = reply.starts_with("OK ")
   ensure(@is_in or reply == "BYE busy", "someone who arrives is let in or turned away: {reply}")
 }
@@ -44,9 +45,10 @@ pub fn Attendee.catch_up(edit self) {
 fn Attendee.position_of(self, card: Int) -> Size { @screen.find(card) else panic("no such card") }
 
 // Returns the reply, and follows the updates that come before it.
-fn Attendee.ask(edit self, request: Str) -> Text {
+fn Attendee.ask(edit self, request: Str, pause: Duration = 0s) -> Text {
   {
     @connection.send("{request}\n")
+    _ = tasks.sleep(pause)
     loop {
       line = @read_line()
       ["VIEW" | "UPDATE", revision, size] = line.split(' ').list() else return line

@@ -1,6 +1,7 @@
 // Holds meetings on the largest board, on a built server whose memory is full.
 import exec
 import net
+import random
 import settings
 import tasks
 import ./attendee { Attendee }
@@ -8,6 +9,8 @@ import ./harness { add_largest_card, converse, count, ensure, fill_memory, start
 
 const crowd_size = 55
 const least_memory = "32M"
+
+data Plan { arrival: Duration, reading: Duration, drags: List<Int> }
 
 fn add_largest_board(port: net.Port) {
   requests = ["CREATE t todo done"] + List.filled(2_000, add_largest_card("t"))
@@ -49,11 +52,33 @@ fn drag_at_once(port: net.Port) {
   ensure(confirmed > 0, "drags work when memory is full")
 }
 
+// Draws a crowd that may be more than there's room for. They come and drag at different times, and
+// some are slow to read the board.
+fn hold_drawn_meeting(port: net.Port, seed: Int) {
+  var rng = random.new(seed)
+  (size, spread_ms) = (30 + rng.below(50), 1 + rng.below(1_500))
+  plans = List.filled_by(size, _ => Plan {
+    arrival: Duration.from_ms(rng.below(spread_ms)),
+    reading: Duration.from_ms(rng.below(2) * rng.below(spread_ms)),
+    drags: List.filled_by(rng.below(3), _ => 1 + rng.below(2_000)),
+  })
+
+  Console.print("meeting {seed}: {size} people come over {spread_ms} ms")
+  _ = hold_meeting(port, size, (i, person) => {
+    _ = tasks.sleep(plans[i].arrival)
+    person.watch(plans[i].reading)
+    if not person.is_in { return }
+    for card in plans[i].drags { person.drag(card) }
+  })
+}
+
 fn main() {
   port = settings.port("PORT") else panic("PORT isn't set")
   small = start_server(port, memory: least_memory)
   add_largest_board(port)
   drag_at_once(port)
+  fill_memory(port)
+  for seed in 1..=4 { hold_drawn_meeting(port, seed) }
   ensure(exec.stop(small, :term, 10s) is :exited(0), "the server stops cleanly")
 
   larger = start_server(port, memory: "64M")
