@@ -88,9 +88,7 @@ fn apply(edit board: Board, command: Command) -> Text {
 // there's such a card.
 pub fn refuse_unsaved(saved: State, name: Name, command: Command) -> Text {
   :move(id, _, _) = command else return replies.refused(:unsaved)
-  location = saved.board(name).locate(id) catch :no_board | :no_card {
-    return replies.refused(:unsaved)
-  }
+  location = saved.locate(name, id) catch :no_board | :no_card { return replies.refused(:unsaved) }
 
   replies.refused_move(RefusedMove { reason: :unsaved, location })
 }

@@ -2,7 +2,8 @@
 import server/saved_state
 import server/store
 import ./blockers
-import ./board { Board }
+import ./board { Board, Location }
+import ./card { CardId }
 import ./refusal { Refusal }
 import ./view { View }
 import ./words { Name }
@@ -61,6 +62,15 @@ pub fn State.revision(self, name: Name) -> Int? {
   claim result == @row(name)?.revision
 
   @boards.read(name, board => board.revision)
+}
+
+pub fn State.card_count(self, name: Name) -> Size {
+  @boards.read(name, board => board.cards.size) else 0
+}
+
+// It doesn't copy the board, so it works when memory has run out.
+pub fn State.locate(self, name: Name, id: CardId) -> Location {
+  @boards.read(name, board => board.locate(id)) else fail Refusal.no_board
 }
 
 pub fn State.view(self, name: Name, label: Name?) -> View {

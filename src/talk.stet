@@ -1,10 +1,12 @@
 // Handles one connection. A change gets its reply only once it's safely on disk.
 import error
 import net
-import server/config
+import tasks
 import server/listener
 import server/rules
+import server/slots
 import ./commands
+import ./memory
 import ./protocol { Command }
 import ./refusal { Refusal }
 import ./replies
@@ -13,10 +15,6 @@ import ./viewer { Viewer }
 import ./words { Name }
 
 const max_line_size = 4_096
-
-// Room for the program's code, and for changing and saving the largest board. If data could fill
-// this too, no card on that board could be moved, or even removed to make room.
-const working_memory = 12 << 20
 
 pub const options: listener.Options = listener.Options {
   idle_timeout: 10m,
@@ -66,13 +64,30 @@ fn respond(edit connection: listener.Connection, edit watching: Viewer?, line: [
     }
     :change(board, command) => {
       connection.flush()  // Earlier replies shouldn't wait for the disk.
-      save_change(board, command)
+      save_in_turn(board, command)
     }
   }
 }
 
+// Only as many changes are saved together as there's memory for, and the others wait.
+fn save_in_turn(board: Name, command: Command) -> Text {
+  size = memory.save_size(database.state().card_count(board))
+  slots.run_when_free_by_size("saves", size, memory.room_for_saves(), forever, () => {
+    save_isolated(board, command)
+  }) else commands.refuse_unsaved(database.state(), board, command)
+}
+
+// If memory runs out all the same, that stops the save and not its connection.
+fn save_isolated(board: Name, command: Command) -> Text {
+  tasks.isolated(() => save_change(board, command)) catch tasks.StopReport(stop) {
+    if stop.reason is :panic | :cpu { fail listener.EndReason.stopped(stop.reason) }
+    if stop.had_side_effect { return "ERR unsure" }
+    commands.refuse_unsaved(database.state(), board, command)
+  }
+}
+
 fn save_change(board: Name, command: Command) -> Text {
-  if command.may_add_data() and not config.has_memory_for_growth(working_memory) {
+  if command.may_add_data() and not memory.has_room_for_data() {
     Log.line("can't save a change: memory is full")
     return commands.refuse_unsaved(database.state(), board, command)
   }
