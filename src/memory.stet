@@ -1,7 +1,9 @@
 // Shares out the server's memory. Once three quarters of its limit is in use, the runtime stops any
 // task that needs much of it, as saving a large board does.
 import runtime
+import tasks
 import server/config
+import server/listener
 
 // Room for the program's code, for viewers, and for changing and saving the largest board. If data
 // could fill this too, no card on that board could be moved, or even removed to make room.
@@ -10,12 +12,31 @@ const working_memory = 12 << 20
 // A save writes its board out and reads it back, and holds both until it's on disk.
 const save_size_per_card = 4 << 10
 
+const retry_delay = 100ms
+
 pub fn has_room_for_data() -> Bool { config.has_memory_for_growth(working_memory) }
+
+pub fn has_room_for_viewer() -> Bool { in_use() < limit() / 4 * 3 }
 
 pub fn save_size(card_count: Size) -> Size { (card_count + 1) * save_size_per_card }
 
 // What the saves in progress may hold between them. It's the gap between the 70% that data may
 // come near, and three quarters.
 pub fn room_for_saves() -> Size { Size(limit() / 20) }
+
+// Runs work that changes nothing, and tries again later if memory runs out. The work has a heap of
+// its own, since a connection's keeps about 100 KB for good once it has handled 2,000 cards. So
+// that the connection doesn't handle them after all, they should come back inside a Frozen.
+pub fn run_when_it_fits<R: Copy + Owned, E: Copy>(work: concurrent fn() -> R fails E) -> R {
+  loop {
+    return tasks.isolated(work) catch tasks.StopReport(stop) {
+      if stop.reason is not :memory { fail listener.EndReason.stopped(stop.reason) }
+      if tasks.sleep(retry_delay) is not :woke { fail listener.EndReason.aborted }
+      continue
+    }
+  }
+}
+
+fn in_use() -> Int { runtime.read(:memory) else 0 }
 
 fn limit() -> Int { runtime.read(:memory_limit) else Size.largest() }

@@ -54,6 +54,7 @@ fn read_request(edit connection: listener.Connection, edit watching: Viewer?) ->
 fn respond(edit connection: listener.Connection, edit watching: Viewer?, line: [u8]) -> Text {
   match protocol.parse(line) {
     :watch(board, label) => {
+      if watching is none and not memory.has_room_for_viewer() { fail listener.EndReason.full }
       started = viewer.start(edit connection, board, label)
 
       // A viewer may only listen. TCP keepalive drops a dead one.

@@ -1,5 +1,7 @@
 // Keeps one connection's view current. It reads only what's been saved.
 import server/listener
+import ./memory
+import ./refusal { Refusal }
 import ./replies
 import ./state { database }
 import ./view { Update, View }
@@ -9,12 +11,12 @@ import ./words { Name }
 const piece_size = 32 << 10
 
 // `shown` is what the client has once it has read all that was sent.
-pub type Viewer { board: Name, label: Name?, shown: View }
+pub type Viewer { board: Name, label: Name?, shown: Frozen<View> }
 
 // Sends the whole view, which replaces any that the client had.
 pub fn start(edit connection: listener.Connection, board: Name, label: Name?) -> Viewer {
-  current = database.state().view(board, label)
-  send_update(edit connection, "VIEW", current, view.update_between(View.blank(), current))
+  (current, update) = compare(View.blank(), board, label)
+  send_update(edit connection, "VIEW", current.value, update.value)
   Viewer { board, label, shown: current }
 }
 
@@ -24,10 +26,14 @@ pub fn Viewer.revision(self) -> Int { @shown.revision }
 pub fn Viewer.catch_up(edit self, edit connection: listener.Connection) {
   if database.state().revision(@board) == @revision() { return }
 
-  current = database.state().view(@board, @label) catch _ { panic("a board is never removed") }
-  update = view.update_between(@shown, current)
+  (current, update) = compare(@shown.value, @board, @label) catch Refusal(_) {
+    panic("a board is never removed")
+  }
+
   @shown = current
-  if update.size() > 0 { send_update(edit connection, "UPDATE", @shown, update) }
+  if update.size() > 0 {
+    send_update(edit connection, "UPDATE", @shown.value, update.value)
+  }
 }
 
 // Sends updates as the board changes, until the client sends a line.
@@ -48,6 +54,15 @@ pub fn Viewer.read_line(
 
     @catch_up(edit connection)
   }
+}
+
+// Returns the current view, and the update that leads to it from `shown`.
+fn compare(shown: View, board: Name, label: Name?) -> (Frozen<View>, Frozen<Update>) {
+  memory.run_when_it_fits(() => {
+    current = database.state().view(board, label)
+    update = view.update_between(shown, current)
+    (Frozen.of(current), Frozen.of(update))
+  })
 }
 
 fn send_update(edit connection: listener.Connection, heading: Str, current: View, update: Update) {
