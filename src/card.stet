@@ -17,8 +17,9 @@ pub data Card {
 
 pub fn Card.drop_blocker(edit self, id: CardId) { @blockers.retain(blocker => blocker != id) }
 
-// Cards of any columns. Those that share a column are listed from its top to its bottom. Each card
-// is shared by all the versions of the board that have it.
+// Cards of any columns. Those that share a column are listed from its top to its bottom. Views
+// share their cards with a version of the board, but each version that's saved gets copies of its
+// own.
 pub type Cards = List<Frozen<Card>>
 
 // ## Terms and lemmas for claims

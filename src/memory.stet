@@ -18,6 +18,8 @@ pub fn has_room_for_data() -> Bool { config.has_memory_for_growth(working_memory
 
 pub fn has_room_for_viewer() -> Bool { in_use() < limit() / 4 * 3 }
 
+pub fn is_short() -> Bool { in_use() > limit() / 2 }
+
 pub fn save_size(card_count: Size) -> Size { (card_count + 1) * save_size_per_card }
 
 // What the saves in progress may hold between them. It's the gap between the 70% that data may

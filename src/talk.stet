@@ -65,6 +65,10 @@ fn respond(edit connection: listener.Connection, edit watching: Viewer?, line: [
     }
     :change(board, command) => {
       connection.flush()  // Earlier replies shouldn't wait for the disk.
+      if edit watching is some(current) {
+        return current.sit_out(() => save_in_turn(board, command))
+      }
+
       save_in_turn(board, command)
     }
   }

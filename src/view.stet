@@ -33,6 +33,22 @@ pub fn View.of_board(board: Board, label: Name?) -> View {
   View { columns: board.columns, cards, revision: board.revision }
 }
 
+// The same view, but made of `newer`'s copies of the cards wherever they're equal.
+pub fn View.sharing_cards_with(self, newer: View) -> View {
+  claim result == self
+
+  newer_at = indexes_by_id(newer.cards)
+  cards = @cards.map(card => {
+    if newer_at.get(card.id) is some(at) and newer.cards[at] == card {
+      newer.cards[at]
+    } else {
+      card
+    }
+  })
+
+  View { columns: @columns, cards, revision: @revision }
+}
+
 // A viewer takes out every card that an update names, and then puts in those that are `placed`, in
 // order, each at its position in its column.
 pub data Update {

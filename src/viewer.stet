@@ -1,4 +1,5 @@
 // Keeps one connection's view current. It reads only what's been saved.
+import tasks
 import server/listener
 import ./memory
 import ./refusal { Refusal }
@@ -53,6 +54,30 @@ pub fn Viewer.read_line(
     }
 
     @catch_up(edit connection)
+  }
+}
+
+// Runs `wait`, during which no update is sent. If a queue of viewers each held on to the version of
+// the board that they last saw, there'd be no memory left to save their changes.
+pub fn Viewer.sit_out<R: Any, E>(edit self, wait: fn() -> R fails E) -> R {
+  if not memory.is_short() { return wait() }
+
+  tasks.cancel_when_with(edit self, wait, waiting => {
+    // Ending would cancel `wait`.
+    waiting.release_old_versions() catch _ { _ = tasks.sleep(forever) }
+  })
+}
+
+fn Viewer.release_old_versions(edit self) {
+  var revision = database.state().revision(@board)
+  loop {
+    news = database.watch(state => state.revision(@board) != revision)
+    if not news.key.wait_until(() => news.is_due()) { return }
+
+    revision = database.state().revision(@board)
+    @shown = memory.run_when_it_fits(() => {
+      Frozen.of(@shown.sharing_cards_with(database.state().view(@board, @label)))
+    })
   }
 }
 

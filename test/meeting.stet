@@ -24,11 +24,11 @@ fn newcomer(port: net.Port) -> Attendee {
   person
 }
 
-// Each person does what `take_part` says. Returns how many drags were confirmed.
-fn hold_meeting(port: net.Port, size: Int, take_part: concurrent fn(Int, edit Attendee)) -> Int {
+// Returns how many drags were confirmed.
+fn hold_meeting(port: net.Port, size: Int, run: fn(edit List<Attendee>)) -> Int {
   first_revision = newcomer(port).revision
   var people = List.filled_by(size, _ => Attendee(port))
-  tasks.each(edit people, (i, person) => take_part(i, edit person))
+  run(edit people)
 
   people.retain(person => person.is_in)
   for edit person in people { person.catch_up() }
@@ -44,12 +44,24 @@ fn hold_meeting(port: net.Port, size: Int, take_part: concurrent fn(Int, edit At
 }
 
 fn drag_at_once(port: net.Port) {
-  confirmed = hold_meeting(port, crowd_size, (i, person) => {
+  confirmed = hold_meeting(port, crowd_size, people => tasks.each(edit people, (i, person) => {
     person.watch()
     if person.is_in { person.drag(i + 1) }
-  })
+  }))
 
   ensure(confirmed > 0, "drags work when memory is full")
+}
+
+// Once everyone has read the board, they queue up with each of them showing a different revision.
+fn keep_dragging(port: net.Port) {
+  confirmed = hold_meeting(port, crowd_size, people => {
+    for edit person in people { person.watch() }
+    tasks.each(edit people, (i, person) => {
+      for _ in 0..2 { person.drag(i + 1) }
+    })
+  })
+
+  ensure(confirmed == 2 * crowd_size, "a queue of viewers leaves room to save their drags")
 }
 
 // Draws a crowd that may be more than there's room for. They come and drag at different times, and
@@ -64,12 +76,12 @@ fn hold_drawn_meeting(port: net.Port, seed: Int) {
   })
 
   Console.print("meeting {seed}: {size} people come over {spread_ms} ms")
-  _ = hold_meeting(port, size, (i, person) => {
+  _ = hold_meeting(port, size, people => tasks.each(edit people, (i, person) => {
     _ = tasks.sleep(plans[i].arrival)
     person.watch(plans[i].reading)
     if not person.is_in { return }
     for card in plans[i].drags { person.drag(card) }
-  })
+  }))
 }
 
 fn main() {
@@ -78,6 +90,7 @@ fn main() {
   add_largest_board(port)
   drag_at_once(port)
   fill_memory(port)
+  keep_dragging(port)
   for seed in 1..=4 { hold_drawn_meeting(port, seed) }
   ensure(exec.stop(small, :term, 10s) is :exited(0), "the server stops cleanly")
 
