@@ -1,19 +1,21 @@
-// Someone who watches board t on a real socket, and drags cards within its first column.
+// People who watch board t on real sockets, and drag cards within its first column.
 import net
 import tasks
 import server/listener
-import ./harness { ensure }
+import ./harness { add_largest_card, converse, count, ensure }
+
+pub const least_memory = "32M"  // README.md gives this.
 
 pub type Attendee {
   socket: net.Conn,
   connection: listener.Connection,
-  pub readonly screen: List<Int> = [],  // The cards' numbers, from the top.
-  pub readonly revision: Int = 0,       // The one that the screen shows.
+  screen: List<Int> = [],  // The cards' numbers, from the top.
+  revision: Int = 0,       // The one that the screen shows.
   pub readonly is_in: Bool = false,
-  pub readonly confirmed: Int = 0,  // How many of their drags got OK.
+  confirmed: Int = 0,  // How many of their drags got OK.
 }
 
-pub fn Attendee.new(port: net.Port) -> Attendee {
+fn Attendee.new(port: net.Port) -> Attendee {
   socket = net.connect("127.0.0.1", port)
   connection = listener.wrap_outgoing(socket.id(), 60s)
   Attendee { socket, connection }
@@ -38,7 +40,7 @@ pub fn Attendee.drag(edit self, card: Int) {
 }
 
 // A view is brought up to date before each reply.
-pub fn Attendee.catch_up(edit self) {
+fn Attendee.catch_up(edit self) {
   ensure(@ask("WATCH nowhere") == "ERR no_board", "everyone keeps their connection")
 }
 
@@ -78,4 +80,37 @@ fn Attendee.read_line(edit self) -> Text { @connection.read_line(4_096).utf8_los
 fn number(word: Str) -> Int {
   (first, second) = word.cut('=')
   (second else first).to_int() else panic("not a number")
+}
+
+// ## Meetings
+
+pub fn add_largest_board(port: net.Port) {
+  requests = ["CREATE t todo done"] + List.filled(2_000, add_largest_card("t"))
+  ensure(count(converse(port, requests), "OK") == requests.size, "the board fits")
+}
+
+fn newcomer(port: net.Port) -> Attendee {
+  var person = Attendee(port)
+  person.watch()
+  ensure(person.is_in, "there's room between meetings")
+  person
+}
+
+// Returns how many drags were confirmed.
+pub fn hold_meeting(port: net.Port, size: Int, run: fn(edit List<Attendee>)) -> Int {
+  first_revision = newcomer(port).revision
+  var people = List.filled_by(size, _ => Attendee(port))
+  run(edit people)
+
+  people.retain(person => person.is_in)
+  for edit person in people { person.catch_up() }
+  screens = people.map(person => person.screen)
+  confirmed = people.sum(person => person.confirmed)
+  people.clear()
+  _ = tasks.sleep(200ms)
+
+  late = newcomer(port)
+  ensure(late.revision == first_revision + confirmed, "just the confirmed drags were saved")
+  ensure(screens.all(screen => screen == late.screen), "everyone keeps their view")
+  confirmed
 }
