@@ -209,6 +209,22 @@ test "a viewer's own move is shown before its reply, and a hidden card can fill 
   })
 }
 
+test "a title's direction marks reach a viewer unchanged, also after a restart" {
+  title = "שלום\u{200f}"
+  with_server(() => {
+    set_up(["CREATE t todo done"])
+    _ = send("bob", "WATCH t")
+    expect send("ann", "ADD t todo - {title}") == ["OK card=1 column=todo position=0 revision=1"]
+    expect receive("bob") == ["UPDATE revision=1 lines=1", "ENTER 1 todo 0 - - {title}"]
+    expect send("ann", "TITLE t 1 \u{200f} \u{200e}") == ["ERR bad"]
+    expect send("ann", "TITLE t 1 a\u{202e}b") == ["ERR bad"]
+
+    power_loss()
+    start([])
+    expect send("carol", "WATCH t")[3..] == ["ENTER 1 todo 0 - - {title}", "OK revision=1"]
+  })
+}
+
 test "a second WATCH replaces the first, unless it's refused" {
   with_server(() => {
     set_up(bug_board)
