@@ -15,9 +15,6 @@ SPEC.md is a short brief. These are the guesses that its owner is likeliest to w
 - **Who may use a board?** Anyone who can reach the port. The brief mentions no accounts. So one
   stranger can remove any card, take every connection, or use up all 10,000 boards for good, since a
   board can't be removed. The alternative is a token, and a request that removes a board.
-- **Which invisible characters may a title have?** A mark that changes the direction of text is
-  refused, though pasted Hebrew or Arabic often has one. A title of just a soft hyphen is accepted,
-  though it looks blank.
 - **How large is a meeting?** The design suits tens of people on a board, and is slow for hundreds on
   the largest one (README.md has the times). The alternative is to save and compare single cards.
 
@@ -44,7 +41,9 @@ SPEC.md is a short brief. These are the guesses that its owner is likeliest to w
 - Adding a label or a blocker that's already there succeeds, and so does removing one that isn't.
 - A card that's dragged gets a `SHIFT` even if it ends up in the same place in your view.
 - A card's blockers are listed by number even if your view hides them.
-- A title can't be blank, or hold a control character or a mark that changes the direction of text.
+- A title can't hold a control character, or an override, embedding or isolate of the text's direction.
+  It may hold the plain direction marks U+200E, U+200F and U+061C, which count toward its 256 bytes and
+  are sent back unchanged. It can't be blank without them. A lone soft hyphen doesn't count as blank.
 - Memory is full once boards and viewers come within 12 MB of 70% of the server's limit (`STET_MEMORY`,
   or else the container's or the machine's). Every `CREATE`, `ADD`, `TITLE`, `LABEL` and `BLOCK` then
   gets `ERR unsaved`. The other requests still work, so cards can be removed to make room.

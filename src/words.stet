@@ -13,6 +13,17 @@ fn is_name(text: Str) -> Bool {
 // A title is shown to everyone on one line, so it can't hold a control character.
 pub type Title = Text where is_title(it)
 
+// Every title on a board is tested each time that it's saved, so most aren't copied.
 fn is_title(text: Str) -> Bool {
-  not text.is_blank() and text.size <= 256 and not text.chars.any(c => c.is_unsafe_to_print())
+  text.size <= 256 and (is_printable(text) or is_printable(without_direction_marks(text)))
+}
+
+fn is_printable(text: Str) -> Bool {
+  not text.is_blank() and not text.chars.any(c => c.is_unsafe_to_print())
+}
+
+// Pasted Hebrew or Arabic often has these. They're invisible, and unlike an override, they do no
+// more to the text around them than a letter of that direction would.
+fn without_direction_marks(text: Str) -> Text {
+  text.replace("\u{200e}", "").replace("\u{200f}", "").replace("\u{61c}", "")
 }
