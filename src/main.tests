@@ -239,6 +239,25 @@ test "a second WATCH replaces the first, unless it's refused" {
   })
 }
 
+test "a reply and a view give the true numbers at the bottom of the longest column" {
+  set_time_limit(120s)
+  with_server(() => {
+    set_up(["CREATE t todo done"])
+    for _ in 0..20 {
+      _ = send("owner", List.filled(100, "ADD t todo - x").join("\n"))
+    }
+
+    view = send("bob", "WATCH t")
+    expect view[0] == "VIEW revision=2000 lines=2002"
+    expect view.last_items(2) == ["ENTER 2000 todo 1999 - - x", "OK revision=2000"]
+
+    location = "card=1 column=todo position=1999 revision=2001"
+    expect send("ann", "MOVE t 1 todo seen=2000") == ["OK {location}"]
+    expect receive("bob") == ["UPDATE revision=2001 lines=1", "SHIFT 1 todo 1999 - - x"]
+    expect send("ann", "MOVE t 1 done seen=2000") == ["ERR stale {location}"]
+  })
+}
+
 test "a shutdown doesn't wait for a viewer" {
   with_server(() => {
     set_up(bug_board)
