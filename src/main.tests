@@ -243,8 +243,10 @@ test "a reply and a view give the true numbers at the bottom of the longest colu
   set_time_limit(120s)
   with_server(() => {
     set_up(["CREATE t todo done"])
-    for _ in 0..20 {
-      _ = send("owner", List.filled(100, "ADD t todo - x").join("\n"))
+    adds = List.filled(100, "ADD t todo - x").join("\n")
+    for count in 100..=2_000 by 100 {
+      expect send("owner", adds).last()
+        == "OK card={count} column=todo position={count - 1} revision={count}"
     }
 
     view = send("bob", "WATCH t")
@@ -255,6 +257,8 @@ test "a reply and a view give the true numbers at the bottom of the longest colu
     expect send("ann", "MOVE t 1 todo seen=2000") == ["OK {location}"]
     expect receive("bob") == ["UPDATE revision=2001 lines=1", "SHIFT 1 todo 1999 - - x"]
     expect send("ann", "MOVE t 1 done seen=2000") == ["ERR stale {location}"]
+    set_disk_fault(:full)
+    expect send("ann", "MOVE t 1 done") == ["ERR unsaved {location}"]
   })
 }
 

@@ -9,17 +9,30 @@ pub data RefusedMove { reason: Refusal, location: Location }
 
 pub fn ok(revision: Int) -> Text { "OK revision={revision}" }
 
-pub fn placed(location: Location) -> Text { "OK {location_fields(location)}" }
+pub fn placed(location: Location) -> Text {
+  claim tells_where(result, "OK", location)
+
+  "OK {location_fields(location)}"
+}
 
 pub fn refused(reason: Refusal) -> Text { "ERR {reason.name}" }
 
 pub fn refused_move(move: RefusedMove) -> Text {
+  claim tells_where(result, "ERR {move.reason.name}", move.location)
+
   "{refused(move.reason)} {location_fields(move.location)}"
 }
 
 fn location_fields(location: Location) -> Text {
   Location { card, column, position, revision } = location
   "card={Int(card)} column={column} position={position} revision={revision}"
+}
+
+// Whether a reply is this outcome and then this location, with every number in full.
+spec fn tells_where(reply: Str, outcome: Str, at: Location) -> Bool {
+  reply
+    == outcome
+      + " card={Int(at.card)} column={at.column} position={at.position} revision={at.revision}"
 }
 
 // ## The lines of an update
@@ -35,6 +48,20 @@ pub fn column(column: Column) -> Text {
 pub fn leave(id: CardId) -> Text { "LEAVE {Int(id)}" }
 
 pub fn placement(placement: Placement, columns: [Column]) -> Text {
+  // **Numbers.** A line has its card's own number, column, position and blockers.
+  spec shown = placement.card
+  spec kind = placement.motion.name.upper_ascii()
+  claim result.starts_with(
+    "{kind} {Int(shown.id)} {columns[shown.column].name} {placement.position} "
+  )
+  claim result.ends_with(
+    if shown.blockers.is_empty() {
+      " - {shown.title}"
+    } else {
+      " {shown.blockers.map(id => "{Int(id)}").join(",")} {shown.title}"
+    }
+  )
+
   Placement { motion, card, position } = placement
   where_it_is = "{Int(card.id)} {columns[card.column].name} {position}"
   labels = listing(card.labels.map(label => Text(label)))
