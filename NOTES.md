@@ -1,22 +1,7 @@
 # Notes
 
 ## Open questions
-SPEC.md is a short brief. These are the guesses that its owner is likeliest to want changed.
-
-- **Who wins when two people drag the same card?** The first to arrive, if the moves say which
-  revision their senders saw. The second is refused, and told where the card is. A move that doesn't
-  say is never refused for being late.
-- **Which position should a refused move give?** It's the one on the full board, even for someone who's
-  viewing one label. The alternative is to add the position in their view.
-- **What does "finished" mean?** A card is finished while it's in its board's last column.
-- **May a finished card be reopened?** Yes, unless a finished card is blocked by it. That one has to
-  be reopened first.
-- **May a limit be set below what a column holds?** No, so a column is never over its limit.
-- **Who may use a board?** Anyone who can reach the port. The brief mentions no accounts. So one
-  stranger can remove any card, take every connection, or use up all 10,000 boards for good, since a
-  board can't be removed. The alternative is a token, and a request that removes a board.
-- **How large is a meeting?** The design suits tens of people on a board, and is slow for hundreds on
-  the largest one (README.md has the times). The alternative is to save and compare single cards.
+None.
 
 ## Rules that always hold
 1. Every card is in exactly one column. Dragging one never loses, copies or reorders another, and nor
@@ -33,8 +18,16 @@ SPEC.md is a short brief. These are the guesses that its owner is likeliest to w
 10. Each change raises its board's revision by exactly one, and its reply gives that revision.
 11. When I say what I saw, a card that I drop at the top or the bottom of a column isn't carried off by
     a neighbor that someone has moved since.
+12. So long as I keep reading, a meeting's drags don't cost me my connection or my reply.
 
 ## Other rules that a user would notice
+- When two people drag the same card, the first to arrive wins, if the moves say which revision their
+  senders saw. `seen` is optional, and a move without it is never refused for being late.
+- A refusal's position is on the full board, even for someone who's viewing one label.
+- A card is finished while it's in its board's last column. It may be reopened unless it's `needed`.
+- A limit can't be set below what its column holds.
+- There's no sign-in, so anyone who can reach the port may use any board. A board can't be removed.
+- A meeting is tens of people, and the speed that README.md gives is enough for that.
 - If a move has several things wrong with it, the reason is the first of `stale`, `blocked`, `needed`
   and `full`.
 - A card's number is never used again on its board.
@@ -47,6 +40,9 @@ SPEC.md is a short brief. These are the guesses that its owner is likeliest to w
 - Memory is full once boards and viewers come within 12 MB of 70% of the server's limit (`STET_MEMORY`,
   or else the container's or the machine's). Every `CREATE`, `ADD`, `TITLE`, `LABEL` and `BLOCK` then
   gets `ERR unsaved`. The other requests still work, so cards can be removed to make room.
+- Changes wait their turn if there isn't memory to save them together. One that runs out of memory even
+  so gets `ERR unsaved`, as it may while many people are slowly reading a large board.
+- A connection's first `WATCH` gets `BYE busy` if three quarters of the memory limit is in use.
 - A line may have 4,096 bytes. An empty one isn't a request, so it closes the connection.
 - A line that's still unfinished after 30 seconds gets `BYE idle`, and isn't run. For a viewer, each
   update starts that time again.

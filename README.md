@@ -7,6 +7,10 @@ limits and blockers, and keeps each person's filtered view current. Boards are s
 
 There's no sign-in or encryption, so listen only where everyone who can connect may edit every board.
 
+Give it at least 32 MB of memory, which is enough for 55 people to meet on the largest board. Its limit
+is `STET_MEMORY`, as in `STET_MEMORY=64M`, or else the container's or the machine's. It takes up to two
+clients for each MB.
+
 ## A session
 Connect with any line client, such as `nc 127.0.0.1 7400`, and type the lines that are marked `>`.
 
@@ -126,12 +130,14 @@ For each request other than `WATCH`, once it has been parsed and until it's save
   and changes nothing.
 - It leaves the other boards alone, and no card leaves its board except the one that `REMOVE` names.
 - A new board's revision is 0, each change adds exactly one, and its `OK` line ends with that revision.
-- The column and position that are worked out for the reply to a `MOVE` are the card's true ones, even
+- The reply to a `MOVE` gives the card's number, its true column and position, and the revision, even
   if the board refuses it.
 
 For a viewer:
 - A view is the full board with the other cards removed. From any earlier view, following the update
   gives exactly the current view's cards, in order, and it carries no card that the view hides.
+- An `ENTER`, `SHIFT` or `EDIT` line gives the number, column, position, blockers and title that the
+  update has for its card.
 
 No line makes the parser panic, and no board makes the search for a cycle panic or run forever.
 
@@ -140,19 +146,24 @@ run out.
 
 ## What's only tested
 - That a line is parsed as the request that it spells, and that its arguments reach the right change.
-- The text of replies and updates, apart from the revision on the `OK` line of a change.
-- The card and position in a reply to `ADD`, or to a move that's `unsaved`.
+- Which characters a title may have.
+- The rest of the text of replies and updates, such as a card's labels and the `VIEW`, `UPDATE` and
+  `LEAVE` lines, and that those lines are all sent, in order.
+- That a reply to `ADD`, or to a move that's `unsaved`, looks up the right card.
 - That each viewer is sent the updates for their own board and label, when they're due.
 - Which reason a refusal gives, whether an update says `ENTER`, `SHIFT` or `EDIT`, and its `COLUMN` lines.
 - That an update leaves out the cards that haven't changed, so changes to hidden cards send nothing.
 - That requests which arrive together are carried out one at a time.
 - That a change which was confirmed or shown survives a crash, a power loss or a failing disk.
 - That cards can still be moved and removed when boards have filled the memory.
+- That when memory is short, everyone in a meeting keeps their connection and their view, and each
+  drag gets `OK` or `ERR unsaved`.
 - The longest line, the time limits for a line, a silent client and a stuck viewer, and each `BYE`.
 
 The tests compare the server with a plain model, on one board and on two, and run it with racing clients
 and simulated faults. test/run.stet runs the built server with the largest board, and fills it with
-clients and with cards.
+clients and with cards. test/meeting.stet and test/drawn_meetings.stet hold meetings on it with its
+memory full, at 32 and 64 MB.
 
 ## What's checked as it runs
 - On every save: no board is removed, and one that changes gets the next revision. This is proved too.
@@ -163,7 +174,8 @@ clients and with cards.
 A board is saved and compared whole. On a test machine, a move took about 1 ms with 200 cards and 20
 viewers. With 2,000 cards it took 10 to 15 ms, and about 200 ms if 500 people were watching. When all
 500 dragged at once, it took over half a minute to answer them. The largest cards take about 1 KB of
-memory each.
+memory each. With memory full, changes to a large board are saved one at a time, and 55 people who
+dragged at once were answered in 2 to 3 seconds.
 
 A board's columns are fixed when it's created, and a board can't be removed.
 
@@ -171,4 +183,5 @@ A board's columns are fixed when it's created, and a board can't be removed.
 In src/, **board** has the rules, with **placement** and **blockers**, and **view** works out updates.
 **protocol** parses requests, **commands** carries them out on the stored **state**, and **replies**
 words the answers. **talk** handles a connection, and **viewer** keeps its view current.
+**memory** decides what there's room for.
 **board_allows** says which changes have to be accepted, and the **_lemmas** files hold proofs.
