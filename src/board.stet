@@ -201,6 +201,8 @@ pub fn Board.add(edit self, column_name: Name, title: Title, labels: [Name]) -> 
   @cards_added += 1
   id = CardId(@cards_added)
   @cards.push(Frozen.of(Card { id, column, title, labels: distinct_labels, placed_at: @revision }))
+
+  // A new card has no blockers, so it closes no circle.
   proof blockers.fewer_links_make_no_cycle(old @cards, @cards)
   id
 }
@@ -277,6 +279,8 @@ pub fn Board.unlabel(edit self, id: CardId, label: Name) {
   at = @index_of(id)
   @revision += 1
   @cards[at].edit_value(card => card.labels.retain(each => each != label))
+
+  // No card has gained a blocker.
   proof blockers.fewer_links_make_no_cycle(old @cards, @cards)
 }
 
