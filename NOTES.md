@@ -5,8 +5,8 @@ None.
 
 ## Rules that always hold
 1. Every card is in exactly one column. Dragging one never loses, copies or reorders another, and nor
-   does adding, editing or removing one.
-2. No column has more cards than its limit, however many people drag at once.
+   does adding, editing or removing one, or changing the columns.
+2. No column has more cards than its limit, however many people drag or change columns at once.
 3. No card is finished while a card that blocks it is unfinished.
 4. My view is the full board with the other cards removed.
 5. My card lands between the cards that I dropped it between, if they're still in that column and in
@@ -19,12 +19,25 @@ None.
 11. When I say what I saw, a card that I drop at the top or the bottom of a column isn't carried off by
     a neighbor that someone has moved since.
 12. So long as I keep reading, a meeting's drags don't cost me my connection or my reply.
+13. When the columns change, only a card that `into` carries changes its column or becomes finished.
+14. When I say what I saw, my card never lands in a different column from the one that had that name on
+    my screen.
 
 ## Other rules that a user would notice
 - When two people drag the same card, the first to arrive wins, if the moves say which revision their
   senders saw. `seen` is optional, and a move without it is never refused for being late.
 - A refusal's position is on the full board, even for someone who's viewing one label.
 - A card is finished while it's in its board's last column. It may be reopened unless it's `needed`.
+  That column can be renamed, but always stays last.
+- A card that `into` carried counts as moved at that revision. No other change of columns moves a card.
+  If two neighbors have been still equally long, a dragged card lands right below `after`.
+- A move with `seen` is `stale` if the column that it names was added or renamed since, even if the card
+  is already in that column, or the column has got its old name back. Columns from `CREATE`, and those
+  that an earlier release saved, count as named at revision 0.
+- After any change of columns other than `LIMIT`, each viewer gets a fresh `VIEW`, even if the columns
+  ended up as they were. One `VIEW` covers all that they missed.
+- If a change of columns has several things wrong with it, the reason is the first of `bad`, `no_board`,
+  `no_column`, `last`, `exists`, `quota`, `not_empty`, `blocked` and `full`.
 - A limit can't be set below what its column holds.
 - There's no sign-in, so anyone who can reach the port may use any board. A board can't be removed.
 - A meeting is tens of people, and the speed that README.md gives is enough for that.
@@ -38,8 +51,9 @@ None.
   It may hold the plain direction marks U+200E, U+200F and U+061C, which count toward its 256 bytes and
   are sent back unchanged. It can't be blank without them. A lone soft hyphen doesn't count as blank.
 - Memory is full once boards and viewers come within 12 MB of 70% of the server's limit (`STET_MEMORY`,
-  or else the container's or the machine's). Every `CREATE`, `ADD`, `TITLE`, `LABEL` and `BLOCK` then
-  gets `ERR unsaved`. The other requests still work, so cards can be removed to make room.
+  or else the container's or the machine's). Every `CREATE`, `ADD`, `TITLE`, `LABEL`, `BLOCK`,
+  `ADDCOLUMN` and `RENAMECOLUMN` that isn't malformed then gets `ERR unsaved`. The other requests still
+  work, so cards can be removed to make room.
 - Changes wait their turn if there isn't memory to save them together. One that runs out of memory even
   so gets `ERR unsaved`, as it may while many people are slowly reading a large board.
 - A connection's first `WATCH` gets `BYE busy` if three quarters of the memory limit is in use.
