@@ -1,5 +1,5 @@
 // One board, and the rules for changing it. Other modules can't write its fields.
-part board_allows
+part board_allows, board_columns
 
 import server/store
 import ./blockers
@@ -22,6 +22,7 @@ pub type Board {
   pub readonly cards: Cards = [],
   pub readonly revision: Int = 0,  // How many times it has been changed.
   cards_added: Int = 0,
+  pub readonly column_changes: Int = 0,  // How many changes added, renamed, moved or removed one.
 }
   claim 2 <= @columns.size <= max_columns
   claim @cards.size <= max_cards

@@ -12,6 +12,10 @@ pub spec fn Board.allows_limit(self, column_name: Name, limit: Size?) -> Bool {
   }
 }
 
+pub spec fn Board.allows_add_column(self, name: Name, before: Name) -> Bool {
+  @columns.size < 32 and @lists(before) and not @lists(name)
+}
+
 pub spec fn Board.allows_add(self, column_name: Name, labels: [Name]) -> Bool {
   @cards.size < 2_000
     and Set.of(labels).size <= 8
@@ -56,6 +60,10 @@ pub spec fn Board.allows_block(self, id: CardId, blocker: CardId) -> Bool {
         and (card.blockers.has(blocker) or card.blockers.size < 32)
     }
   }
+}
+
+spec fn Board.lists(self, name: Name) -> Bool {
+  any column in @columns { column.name == name }
 }
 
 spec fn Board.height(self, column: Int) -> Int { @cards.count(card => card.column == column) }

@@ -1,5 +1,5 @@
 import ./board { Column }
-import ./helpers { layout, send, state_after }
+import ./helpers { layout, send, state_after, team_board }
 import ./protocol
 
 test "a new card goes to the bottom of its column, if there's room" {
@@ -308,4 +308,60 @@ test "a card has at most 32 blockers" {
 
   expect send(edit state, "BLOCK t 1 34") == "ERR quota"
   expect send(edit state, "BLOCK t 1 33").starts_with("OK")
+}
+
+// ## Columns
+
+// Draws board t's columns with their cards, as in "todo 2 1 | doing:3 | done 3".
+fn outline(state: State) -> Text {
+  board = state.board("t")
+  List
+    .filled_by(board.columns.size, at => {
+      column = board.columns[at]
+      heading = if column.limit is some(limit) { "{column.name}:{limit}" } else { "{column.name}" }
+      ids = board.cards.filter(card => card.column == at).map(card => " {Int(card.id)}")
+      heading + ids.join("")
+    })
+    .join(" | ")
+}
+
+fn outline_after(lines: [Str]) -> Text { outline(state_after(team_board + lines)) }
+
+fn expect_refusals(state: State, refusals: [(Str, Str)]) {
+  var draft = copy state
+  for (line, reason) in refusals { expect send(edit draft, line) == "ERR {reason}" }
+}
+
+test "a new column is empty, and goes just before the one that's named" {
+  expect outline_after(["ADDCOLUMN t qa before=todo"]) == "qa | todo 1 2 | doing:3 3 4 | done 5"
+  expect outline_after(["ADDCOLUMN t qa:0 before=done"]) == "todo 1 2 | doing:3 3 4 | qa:0 | done 5"
+}
+
+test "a column that can't be added is told why" {
+  expect_refusals(state_after(team_board), [
+    ("ADDCOLUMN t qa", "bad"),
+    ("ADDCOLUMN t qa done", "bad"),
+    ("ADDCOLUMN t qa into=done", "bad"),
+    ("ADDCOLUMN t qa before=", "bad"),
+    ("ADDCOLUMN t qa before=done before=done", "bad"),
+    ("ADDCOLUMN t qa:- before=done", "bad"),
+    ("ADDCOLUMN u QA before=done", "bad"),
+    ("ADDCOLUMN u qa before=done", "no_board"),
+    ("ADDCOLUMN t qa before=qa", "no_column"),
+    ("ADDCOLUMN t todo before=nope", "no_column"),
+    ("ADDCOLUMN t todo before=done", "exists"),
+    ("ADDCOLUMN t todo before=todo", "exists"),
+  ])
+}
+
+test "a board grows to 32 columns and no more" {
+  var state = state_after(team_board)
+  for i in 4..=32 {
+    expect send(edit state, "ADDCOLUMN t c{i} before=done") == "OK revision={i + 2}"
+  }
+
+  expect_refusals(state, [
+    ("ADDCOLUMN t qa before=done", "quota"),
+    ("ADDCOLUMN t todo before=done", "exists"),
+  ])
 }

@@ -43,3 +43,13 @@ pub fn layout(state: State) -> Text {
 
   words.join(" ")
 }
+
+// Its layout is "1 2 | 3 4 | 5", at revision 5. Cards 1 and 3 are bugs.
+pub const team_board: List<Str> = [
+  "CREATE t todo doing:3 done",
+  "ADD t todo bug a",
+  "ADD t todo - b",
+  "ADD t doing bug c",
+  "ADD t doing - d",
+  "ADD t done - e",
+]

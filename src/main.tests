@@ -4,6 +4,7 @@ import tasks
 import server/scenarios {
   checkpoint, power_loss, send_sigterm, set_disk_fault, start, wait, write_bytes,
 }
+import ./helpers { team_board }
 import ./model { Model }
 import ./screen { Screen }
 
@@ -386,6 +387,45 @@ test "a viewer is dropped once an update has been stuck unread for a minute, and
     expect backlog.is_closed() == is_dropped
     expect backlog.bytes().contains("ENTER 400 ") != is_dropped
     expect send("owner", "MOVE t 1 done") == ["OK card=1 column=done position=0 revision=401"]
+  })
+}
+
+// ## Columns
+
+test "a team adds a review step, and its viewer gets a fresh view" {
+  with_server(() => {
+    set_up(team_board)
+    _ = send("bob", "WATCH t bug")
+    expect send("ann", "ADDCOLUMN t review:1 before=done") == ["OK revision=6"]
+    expect receive("bob") == [
+      "VIEW revision=6 lines=6",
+      "COLUMN todo -",
+      "COLUMN doing 3",
+      "COLUMN review 1",
+      "COLUMN done -",
+      "ENTER 1 todo 0 bug - a",
+      "ENTER 3 doing 0 bug - c",
+    ]
+
+    expect send("ann", "MOVE t 3 review seen=6")
+      == ["OK card=3 column=review position=0 revision=7"]
+    expect receive("bob") == ["UPDATE revision=7 lines=1", "SHIFT 3 review 0 bug - c"]
+    expect send("ann", "MOVE t 4 review") == ["ERR full card=4 column=doing position=0 revision=7"]
+    set_up(["LIMIT t review 2"])
+    expect receive("bob") == ["UPDATE revision=8 lines=1", "COLUMN review 2"]
+  })
+}
+
+test "whoever changes the columns gets what WATCH would send, with their own reply for its OK" {
+  request = each("ADDCOLUMN t qa before=doing", "ADDCOLUMN t qa:2 before=todo")
+  watch = each("WATCH t", "WATCH t bug", "WATCH t unused")
+  with_server(() => {
+    set_up(team_board + ["CREATE other todo done"])
+    _ = send("ann", watch)
+    _ = send("bob", "WATCH other")
+    lines = send("ann", request)
+    expect lines == send("newcomer", watch) and lines.last() == "OK revision=6"
+    expect receive("bob") == []
   })
 }
 

@@ -10,6 +10,7 @@ pub type Request = watch(board: Name, label: Name?) | change(board: Name, comman
 pub type Command =
   | create(columns: List<Column>)
   | set_limit(column: Name, limit: Size?)
+  | add_column(column: Column, before: Name)
   | add(column: Name, labels: List<Name>, title: Title)
   | move(card: CardId, column: Name, gap: Gap)
   | remove(card: CardId)
@@ -23,6 +24,7 @@ pub type Command =
 pub fn Command.may_add_data(self) -> Bool {
   match self {
     :create(_) | :add(_, _, _) | :set_title(_, _) | :label(_, _) | :block(_, _) => true
+    :add_column(_, _) => true
     :set_limit(_, _) | :move(_, _, _) | :remove(_) | :unlabel(_, _) | :unblock(_, _) => false
   }
 }
@@ -44,7 +46,7 @@ pub fn parse(line: [u8]) -> Request {
 
 fn is_verb(word: Str) -> Bool {
   word is "WATCH" | "CREATE" | "LIMIT" | "ADD" | "MOVE" | "REMOVE" | "TITLE" | "LABEL" | "UNLABEL"
-    | "BLOCK" | "UNBLOCK"
+    | "BLOCK" | "UNBLOCK" | "ADDCOLUMN"
 }
 
 // `words` are those after the board's name.
@@ -53,6 +55,8 @@ fn parse_command(verb: Str, words: [Str]) -> Command {
     ("CREATE", _) => :create(words.map(word => parse_column(word)))
     ("LIMIT", [column, "-"]) => :set_limit(parse_name(column), none)
     ("LIMIT", [column, limit]) => :set_limit(parse_name(column), parse_number(limit))
+    ("ADDCOLUMN", [column, other]) =>
+      :add_column(parse_column(column), parse_name_after("before=", other))
     ("ADD", [column, labels, ..]) =>
       :add(parse_name(column), parse_labels(labels), parse_title(words[2..]))
     ("MOVE", [card, column, ..]) =>
@@ -103,5 +107,9 @@ fn parse_number(word: Str) -> Size {
 fn parse_card(word: Str) -> CardId { CardId(parse_number(word)) }
 
 fn parse_name(word: Str) -> Name { Name.of(word) else fail Refusal.bad }
+
+fn parse_name_after(prefix: Str, word: Str) -> Name {
+  parse_name(word.strip_prefix(prefix) else fail Refusal.bad)
+}
 
 fn parse_title(words: [Str]) -> Title { Title.of(words.join(" ")) else fail Refusal.bad }

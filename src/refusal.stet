@@ -2,7 +2,7 @@
 pub type Refusal =
   | unknown    // There's no such command.
   | bad        // An argument is missing, extra or malformed.
-  | exists     // A board already has that name.
+  | exists     // A board, or a column of this board, already has that name.
   | no_board   // There's no such board.
   | no_column  // The board has no such column.
   | no_card    // The board has no such card.

@@ -12,6 +12,7 @@ pub type View {
   pub readonly columns: List<Column> = [],
   pub readonly cards: Cards = [],
   pub readonly revision: Int = 0,
+  pub readonly column_changes: Int = 0,
 }
   claim has_unique_ids(@cards) and every card in @cards { card.column < @columns.size }
 
@@ -30,7 +31,12 @@ pub fn View.of_board(board: Board, label: Name?) -> View {
     board.cards
   }
 
-  View { columns: board.columns, cards, revision: board.revision }
+  View {
+    columns: board.columns,
+    cards,
+    revision: board.revision,
+    column_changes: board.column_changes,
+  }
 }
 
 // The same view, but made of `newer`'s copies of the cards wherever they're equal.
@@ -46,13 +52,14 @@ pub fn View.sharing_cards_with(self, newer: View) -> View {
     }
   })
 
-  View { columns: @columns, cards, revision: @revision }
+  View { ..self, cards }
 }
 
 // A viewer takes out every card that an update names, and then puts in those that are `placed`, in
 // order, each at its position in its column.
 pub data Update {
-  columns: List<Column>,  // Those that are new to the viewer, or have a new limit.
+  is_fresh: Bool = false,  // Whether it starts from an empty screen.
+  columns: List<Column>,   // Those that are new to the viewer, or have a new limit.
   left: List<CardId>,
   placed: List<Placement>,
 }
@@ -66,7 +73,18 @@ pub type Motion =
 
 pub fn Update.size(self) -> Int { @columns.size + @left.size + @placed.size }
 
+// An update can't rename, move or remove a column, so a viewer starts afresh when the columns
+// change.
 pub fn update_between(shown: View, current: View) -> Update {
+  if shown.can_be_updated_to(current) { return differences(shown, current) }
+  Update { ..differences(View.blank(), current), is_fresh: true }
+}
+
+pub fn View.can_be_updated_to(self, current: View) -> Bool {
+  not @columns.is_empty() and @column_changes == current.column_changes
+}
+
+fn differences(shown: View, current: View) -> Update {
   // **Updates.** Whatever a viewer had, following the update gives them exactly the current view.
   claim every column: Int {
     put_in(take_out(in_column(shown.cards, column), result), column, result.placed)

@@ -66,7 +66,8 @@ test "a viewer who skips any number of changes ends up with the model's view" (s
 
     current = state.view("t", "ui")
     update = update_between(shown, current)
-    heading = "UPDATE revision={current.revision} lines={update.size()}"
+    kind = if update.is_fresh { "VIEW" } else { "UPDATE" }
+    heading = "{kind} revision={current.revision} lines={update.size()}"
     lines = update.columns.map(column => replies.column(column))
       + update.left.map(id => replies.leave(id))
       + update.placed.map(placement => replies.placement(placement, current.columns))

@@ -17,7 +17,7 @@ pub type Viewer { board: Name, label: Name?, shown: Frozen<View> }
 // Sends the whole view, which replaces any that the client had.
 pub fn start(edit connection: listener.Connection, board: Name, label: Name?) -> Viewer {
   (current, update) = compare(View.blank(), board, label)
-  send_update(edit connection, "VIEW", current.value, update.value)
+  send_update(edit connection, current.value, update.value)
   Viewer { board, label, shown: current }
 }
 
@@ -32,9 +32,7 @@ pub fn Viewer.catch_up(edit self, edit connection: listener.Connection) {
   }
 
   @shown = current
-  if update.size() > 0 {
-    send_update(edit connection, "UPDATE", @shown.value, update.value)
-  }
+  if update.size() > 0 { send_update(edit connection, @shown.value, update.value) }
 }
 
 // Sends updates as the board changes, until the client sends a line.
@@ -90,7 +88,8 @@ fn compare(shown: View, board: Name, label: Name?) -> (Frozen<View>, Frozen<Upda
   })
 }
 
-fn send_update(edit connection: listener.Connection, heading: Str, current: View, update: Update) {
+fn send_update(edit connection: listener.Connection, current: View, update: Update) {
+  heading = if update.is_fresh { "VIEW" } else { "UPDATE" }
   var text = "{heading} revision={current.revision} lines={update.size()}\n"
   for column in update.columns { text.add("{replies.column(column)}\n") }
   for id in update.left { text.add("{replies.leave(id)}\n") }

@@ -1,0 +1,32 @@
+// Adds, renames, moves and removes a board's columns. The last one always stays last.
+part of board
+
+// Adds an empty column just before another.
+pub fn Board.add_column(edit self, column: Column, before: Name) {
+  at = @column_named(before)
+  if @has_column(column.name) { fail Refusal.exists }
+  if @columns.size >= max_columns { fail Refusal.quota }
+
+  @revision += 1
+  @column_changes += 1
+  @columns.insert(at, column)
+  renumber_columns(edit @cards, index => after_inserting(index, at))
+}
+
+fn Board.has_column(self, name: Name) -> Bool { @columns.any(column => column.name == name) }
+
+// ## Keeping cards in their columns
+
+// A card holds its column's index, so it has to follow when that changes.
+fn renumber_columns(edit cards: Cards, new_index: fn(Size) -> Size) {
+  for edit card in cards {
+    column = new_index(card.column)
+    if column != card.column {
+      card.edit_value(it => { it.column = column })
+    }
+  }
+}
+
+fn after_inserting(index: Size, inserted: Size) -> Size {
+  if index < inserted { index } else { index + 1 }
+}
