@@ -15,7 +15,11 @@ const max_columns = 32
 const max_labels = 8
 const max_blockers = 32
 
-pub data Column { name: Name, limit: Size? }
+pub data Column {
+  name: Name,
+  limit: Size?,
+  named_at: Int = 0,  // The revision of its board that added it or last renamed it.
+}
 
 pub type Board {
   pub readonly columns: List<Column>,
@@ -160,7 +164,7 @@ pub fn Board.set_limit(edit self, column_name: Name, limit: Size?) {
   claim @cards == old @cards
   claim if succeeds {
     spec column = (old self).column_named(column_name)
-    @columns == (old @columns).with_item_at(column, Column { name: column_name, limit })
+    @columns == (old @columns).with_item_at(column, Column { ..(old @columns)[column], limit })
   }
 
   column = @column_named(column_name)
@@ -366,7 +370,9 @@ fn Board.refusal_to_move(self, card: Card, column: Size, seen: Int?) -> Refusal?
   proved require column < @columns.size, @cards.has(Frozen.of(card))
   claim (result is none) == @may_move(card, column, seen)
 
-  if seen is some(revision) and not (card.placed_at <= revision <= @revision) { return :stale }
+  // If the column was named since, that name may have meant another one on the sender's screen.
+  last_change = max(card.placed_at, @columns[column].named_at)
+  if seen is some(revision) and not (last_change <= revision <= @revision) { return :stale }
   if column == card.column { return none }
   if column == @done() and blockers.is_waiting(@cards, @done(), card) { return :blocked }
   if card.column == @done() and blockers.is_needed(@cards, @done(), card.id) { return :needed }

@@ -16,6 +16,10 @@ pub spec fn Board.allows_add_column(self, name: Name, before: Name) -> Bool {
   @columns.size < 32 and @lists(before) and not @lists(name)
 }
 
+pub spec fn Board.allows_rename_column(self, name: Name, new_name: Name) -> Bool {
+  @lists(name) and not @lists(new_name)
+}
+
 pub spec fn Board.allows_add(self, column_name: Name, labels: [Name]) -> Bool {
   @cards.size < 2_000
     and Set.of(labels).size <= 8
@@ -38,7 +42,14 @@ pub spec fn Board.allows_move(self, id: CardId, column_name: Name, seen: Int?) -
 
 spec fn Board.may_move(self, card: Card, column: Int, seen: Int?) -> Bool {
   last = @columns.size - 1
-  is_current = if seen is some(revision) { card.placed_at <= revision <= @revision } else { true }
+  is_current = if seen is some(revision) {
+    card.placed_at <= revision <= @revision
+      and @columns.get(column) is some(target)
+      and target.named_at <= revision
+  } else {
+    true
+  }
+
   keeps_order = every other in @cards {
     if column == last {
       other.column == last or not card.blockers.has(other.id)

@@ -9,8 +9,18 @@ pub fn Board.add_column(edit self, column: Column, before: Name) {
 
   @revision += 1
   @column_changes += 1
-  @columns.insert(at, column)
+  @columns.insert(at, Column { ..column, named_at: @revision })
   renumber_columns(edit @cards, index => after_inserting(index, at))
+}
+
+pub fn Board.rename_column(edit self, name: Name, new_name: Name) {
+  at = @column_named(name)
+  if @has_column(new_name) { fail Refusal.exists }
+
+  @revision += 1
+  @column_changes += 1
+  @columns[at].name = new_name
+  @columns[at].named_at = @revision
 }
 
 fn Board.has_column(self, name: Name) -> Bool { @columns.any(column => column.name == name) }

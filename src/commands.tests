@@ -365,3 +365,45 @@ test "a board grows to 32 columns and no more" {
     ("ADDCOLUMN t todo before=done", "exists"),
   ])
 }
+
+test "a renamed column keeps its place, limit and cards" {
+  expect outline_after(["RENAMECOLUMN t doing qa", "RENAMECOLUMN t done doing"])
+    == "todo 1 2 | qa:3 3 4 | doing 5"
+}
+
+test "a column that can't be renamed is told why" {
+  expect_refusals(state_after(team_board), [
+    ("RENAMECOLUMN t todo", "bad"),
+    ("RENAMECOLUMN t todo qa:1", "bad"),
+    ("RENAMECOLUMN t todo qa more", "bad"),
+    ("RENAMECOLUMN u todo qa", "no_board"),
+    ("RENAMECOLUMN t nope todo", "no_column"),
+    ("RENAMECOLUMN t nope nope", "no_column"),
+    ("RENAMECOLUMN t todo done", "exists"),
+    ("RENAMECOLUMN t todo todo", "exists"),
+  ])
+}
+
+test "a move is stale if its column was added or renamed since, whatever has happened to it" {
+  var state = state_after(
+    team_board + [
+      "RENAMECOLUMN t doing qa",
+      "RENAMECOLUMN t qa doing",
+      "ADDCOLUMN t qa before=todo",
+      "LIMIT t doing 2",
+    ]
+  )
+  for move in ["doing seen=5", "doing seen=6", "qa seen=7"] {
+    expect send(edit state, "MOVE t 1 {move}")
+      == "ERR stale card=1 column=todo position=0 revision=9"
+    expect send(edit state, "MOVE t 4 {move}")
+      == "ERR stale card=4 column=doing position=1 revision=9"
+  }
+
+  // Neither the cards nor the other columns count as changed.
+  expect send(edit state, "MOVE t 4 todo before=2 seen=5")
+    == "OK card=4 column=todo position=1 revision=10"
+  expect send(edit state, "MOVE t 1 doing seen=7")
+    == "OK card=1 column=doing position=1 revision=11"
+  expect send(edit state, "MOVE t 2 qa") == "OK card=2 column=qa position=0 revision=12"
+}

@@ -417,7 +417,7 @@ test "a team adds a review step, and its viewer gets a fresh view" {
 }
 
 test "whoever changes the columns gets what WATCH would send, with their own reply for its OK" {
-  request = each("ADDCOLUMN t qa before=doing", "ADDCOLUMN t qa:2 before=todo")
+  request = each("ADDCOLUMN t qa before=doing", "RENAMECOLUMN t done live")
   watch = each("WATCH t", "WATCH t bug", "WATCH t unused")
   with_server(() => {
     set_up(team_board + ["CREATE other todo done"])
@@ -426,6 +426,30 @@ test "whoever changes the columns gets what WATCH would send, with their own rep
     lines = send("ann", request)
     expect lines == send("newcomer", watch) and lines.last() == "OK revision=6"
     expect receive("bob") == []
+  })
+}
+
+test "a drag to a name that has changed hands is stale, also after a restart" {
+  with_server(() => {
+    set_up(team_board + ["RENAMECOLUMN t doing qa", "RENAMECOLUMN t todo doing"])
+    power_loss()
+    start([])
+    expect send("ann", "MOVE t 5 doing seen=5")
+      == ["ERR stale card=5 column=done position=0 revision=7"]
+    expect send("ann", "MOVE t 5 doing seen=7") == ["OK card=5 column=doing position=2 revision=8"]
+  })
+}
+
+test "a viewer who has fallen behind gets one view, even if the columns are as they were" {
+  with_server(() => {
+    var drawn = Screen()
+    _ = drawn.follow(jam_viewer())
+    set_up(["RENAMECOLUMN t todo later", "RENAMECOLUMN t later todo", "MOVE t 7 done"])
+
+    backlog = receive("slow")
+    expect backlog.filter(line => line.starts_with("VIEW")) == ["VIEW revision=403 lines=402"]
+    expect backlog.last_items(403) == send("newcomer", "WATCH t")[..403]
+    expect drawn.follow(backlog) == []
   })
 }
 

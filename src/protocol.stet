@@ -11,6 +11,7 @@ pub type Command =
   | create(columns: List<Column>)
   | set_limit(column: Name, limit: Size?)
   | add_column(column: Column, before: Name)
+  | rename_column(column: Name, name: Name)
   | add(column: Name, labels: List<Name>, title: Title)
   | move(card: CardId, column: Name, gap: Gap)
   | remove(card: CardId)
@@ -24,7 +25,7 @@ pub type Command =
 pub fn Command.may_add_data(self) -> Bool {
   match self {
     :create(_) | :add(_, _, _) | :set_title(_, _) | :label(_, _) | :block(_, _) => true
-    :add_column(_, _) => true
+    :add_column(_, _) | :rename_column(_, _) => true
     :set_limit(_, _) | :move(_, _, _) | :remove(_) | :unlabel(_, _) | :unblock(_, _) => false
   }
 }
@@ -46,7 +47,7 @@ pub fn parse(line: [u8]) -> Request {
 
 fn is_verb(word: Str) -> Bool {
   word is "WATCH" | "CREATE" | "LIMIT" | "ADD" | "MOVE" | "REMOVE" | "TITLE" | "LABEL" | "UNLABEL"
-    | "BLOCK" | "UNBLOCK" | "ADDCOLUMN"
+    | "BLOCK" | "UNBLOCK" | "ADDCOLUMN" | "RENAMECOLUMN"
 }
 
 // `words` are those after the board's name.
@@ -57,6 +58,7 @@ fn parse_command(verb: Str, words: [Str]) -> Command {
     ("LIMIT", [column, limit]) => :set_limit(parse_name(column), parse_number(limit))
     ("ADDCOLUMN", [column, other]) =>
       :add_column(parse_column(column), parse_name_after("before=", other))
+    ("RENAMECOLUMN", [column, name]) => :rename_column(parse_name(column), parse_name(name))
     ("ADD", [column, labels, ..]) =>
       :add(parse_name(column), parse_labels(labels), parse_title(words[2..]))
     ("MOVE", [card, column, ..]) =>

@@ -6,7 +6,7 @@ pub type Refusal =
   | no_board   // There's no such board.
   | no_column  // The board has no such column.
   | no_card    // The board has no such card.
-  | stale      // The card was moved after the revision that the caller saw.
+  | stale      // The card was moved, or the column named, after the revision that the caller saw.
   | full       // The column would be over its limit.
   | blocked    // A finished card would have an unfinished blocker.
   | needed     // The card can't be reopened, because it blocks a finished one.
