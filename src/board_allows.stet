@@ -20,6 +20,10 @@ pub spec fn Board.allows_rename_column(self, name: Name, new_name: Name) -> Bool
   @lists(name) and not @lists(new_name)
 }
 
+pub spec fn Board.allows_move_column(self, name: Name, before: Name) -> Bool {
+  name != before and @lists(name) and @lists(before) and @columns.last()?.name != name
+}
+
 pub spec fn Board.allows_add(self, column_name: Name, labels: [Name]) -> Bool {
   @cards.size < 2_000
     and Set.of(labels).size <= 8

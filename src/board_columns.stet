@@ -23,6 +23,22 @@ pub fn Board.rename_column(edit self, name: Name, new_name: Name) {
   @columns[at].named_at = @revision
 }
 
+// Puts a column just before another, with its limit and cards.
+pub fn Board.move_column(edit self, name: Name, before: Name) {
+  if name == before { fail Refusal.bad }
+  (from, next) = (@column_named(name), @column_named(before))
+  if from == @done() { fail Refusal.last }
+
+  to = after_removing(next, from)
+  @revision += 1
+  @column_changes += 1
+  moved = @columns.remove(from)
+  @columns.insert(to, moved)
+  renumber_columns(edit @cards, index => {
+    if index == from { to } else { after_inserting(after_removing(index, from), to) }
+  })
+}
+
 fn Board.has_column(self, name: Name) -> Bool { @columns.any(column => column.name == name) }
 
 // ## Keeping cards in their columns
@@ -39,4 +55,8 @@ fn renumber_columns(edit cards: Cards, new_index: fn(Size) -> Size) {
 
 fn after_inserting(index: Size, inserted: Size) -> Size {
   if index < inserted { index } else { index + 1 }
+}
+
+fn after_removing(index: Size, removed: Size) -> Size {
+  if index > removed { index - 1 } else { index }
 }

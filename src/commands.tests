@@ -407,3 +407,28 @@ test "a move is stale if its column was added or renamed since, whatever has hap
     == "OK card=1 column=doing position=1 revision=11"
   expect send(edit state, "MOVE t 2 qa") == "OK card=2 column=qa position=0 revision=12"
 }
+
+test "a column goes just before another with its limit and cards, even if it's already there" {
+  expect outline_after(["MOVECOLUMN t todo before=doing"]) == "todo 1 2 | doing:3 3 4 | done 5"
+  expect outline_after(["MOVECOLUMN t todo before=done"]) == "doing:3 3 4 | todo 1 2 | done 5"
+
+  add = "ADDCOLUMN t qa before=done"
+  expect outline_after([add, "MOVECOLUMN t qa before=todo"])
+    == "qa | todo 1 2 | doing:3 3 4 | done 5"
+  expect outline_after([add, "MOVECOLUMN t todo before=qa"])
+    == "doing:3 3 4 | todo 1 2 | qa | done 5"
+}
+
+test "a column that can't be moved is told why" {
+  expect_refusals(state_after(team_board), [
+    ("MOVECOLUMN t todo", "bad"),
+    ("MOVECOLUMN t todo after=doing", "bad"),
+    ("MOVECOLUMN t todo before=todo", "bad"),
+    ("MOVECOLUMN t done before=done", "bad"),
+    ("MOVECOLUMN u nope before=nope", "bad"),
+    ("MOVECOLUMN u todo before=done", "no_board"),
+    ("MOVECOLUMN t nope before=todo", "no_column"),
+    ("MOVECOLUMN t done before=nope", "no_column"),
+    ("MOVECOLUMN t done before=todo", "last"),
+  ])
+}

@@ -417,7 +417,11 @@ test "a team adds a review step, and its viewer gets a fresh view" {
 }
 
 test "whoever changes the columns gets what WATCH would send, with their own reply for its OK" {
-  request = each("ADDCOLUMN t qa before=doing", "RENAMECOLUMN t done live")
+  request = each(
+    "ADDCOLUMN t qa before=doing",
+    "RENAMECOLUMN t done live",
+    "MOVECOLUMN t todo before=doing",
+  )
   watch = each("WATCH t", "WATCH t bug", "WATCH t unused")
   with_server(() => {
     set_up(team_board + ["CREATE other todo done"])
@@ -426,6 +430,19 @@ test "whoever changes the columns gets what WATCH would send, with their own rep
     lines = send("ann", request)
     expect lines == send("newcomer", watch) and lines.last() == "OK revision=6"
     expect receive("bob") == []
+  })
+}
+
+test "a renamed last column is still the finished one, and moving a column upsets no drag" {
+  with_server(() => {
+    set_up(
+      team_board + ["RENAMECOLUMN t done live", "MOVECOLUMN t doing before=todo", "BLOCK t 1 2"]
+    )
+    expect send("ann", "MOVE t 1 live") == ["ERR blocked card=1 column=todo position=0 revision=8"]
+    expect send("ann", "MOVE t 2 done")
+      == ["ERR no_column card=2 column=todo position=1 revision=8"]
+    expect send("ann", "MOVE t 2 doing seen=5") == ["OK card=2 column=doing position=2 revision=9"]
+    expect send("bob", "WATCH t")[1..4] == ["COLUMN doing 3", "COLUMN todo -", "COLUMN live -"]
   })
 }
 

@@ -12,6 +12,7 @@ pub type Command =
   | set_limit(column: Name, limit: Size?)
   | add_column(column: Column, before: Name)
   | rename_column(column: Name, name: Name)
+  | move_column(column: Name, before: Name)
   | add(column: Name, labels: List<Name>, title: Title)
   | move(card: CardId, column: Name, gap: Gap)
   | remove(card: CardId)
@@ -27,6 +28,7 @@ pub fn Command.may_add_data(self) -> Bool {
     :create(_) | :add(_, _, _) | :set_title(_, _) | :label(_, _) | :block(_, _) => true
     :add_column(_, _) | :rename_column(_, _) => true
     :set_limit(_, _) | :move(_, _, _) | :remove(_) | :unlabel(_, _) | :unblock(_, _) => false
+    :move_column(_, _) => false
   }
 }
 
@@ -47,7 +49,7 @@ pub fn parse(line: [u8]) -> Request {
 
 fn is_verb(word: Str) -> Bool {
   word is "WATCH" | "CREATE" | "LIMIT" | "ADD" | "MOVE" | "REMOVE" | "TITLE" | "LABEL" | "UNLABEL"
-    | "BLOCK" | "UNBLOCK" | "ADDCOLUMN" | "RENAMECOLUMN"
+    | "BLOCK" | "UNBLOCK" | "ADDCOLUMN" | "RENAMECOLUMN" | "MOVECOLUMN"
 }
 
 // `words` are those after the board's name.
@@ -59,6 +61,8 @@ fn parse_command(verb: Str, words: [Str]) -> Command {
     ("ADDCOLUMN", [column, other]) =>
       :add_column(parse_column(column), parse_name_after("before=", other))
     ("RENAMECOLUMN", [column, name]) => :rename_column(parse_name(column), parse_name(name))
+    ("MOVECOLUMN", [column, other]) =>
+      :move_column(parse_name(column), parse_other_column(column, "before=", other))
     ("ADD", [column, labels, ..]) =>
       :add(parse_name(column), parse_labels(labels), parse_title(words[2..]))
     ("MOVE", [card, column, ..]) =>
@@ -112,6 +116,13 @@ fn parse_name(word: Str) -> Name { Name.of(word) else fail Refusal.bad }
 
 fn parse_name_after(prefix: Str, word: Str) -> Name {
   parse_name(word.strip_prefix(prefix) else fail Refusal.bad)
+}
+
+// Naming a column twice is malformed, even if there's no such board or no memory to save it.
+fn parse_other_column(column: Str, prefix: Str, word: Str) -> Name {
+  other = parse_name_after(prefix, word)
+  if other == column { fail Refusal.bad }
+  other
 }
 
 fn parse_title(words: [Str]) -> Title { Title.of(words.join(" ")) else fail Refusal.bad }

@@ -11,5 +11,6 @@ pub type Refusal =
   | blocked    // A finished card would have an unfinished blocker.
   | needed     // The card can't be reopened, because it blocks a finished one.
   | cycle      // The card would block itself, so it could never be finished.
+  | last       // The column for finished cards has to stay last.
   | quota      // The server or the board has no room for more.
   | unsaved    // The change couldn't be saved.
