@@ -8,6 +8,12 @@ pub fn is_waiting(cards: [Frozen<Card>], done: Int, card: Card) -> Bool {
   cards.any(other => other.column != done and card.blockers.has(other.id))
 }
 
+// Whether an unfinished card outside this column blocks one that's in it.
+pub fn is_column_waiting(cards: [Frozen<Card>], done: Int, column: Int) -> Bool {
+  outside = cards.filter(card => card.column != column)
+  cards.any(card => card.column == column and is_waiting(outside, done, card.value))
+}
+
 // Whether this card blocks a finished one.
 pub fn is_needed(cards: [Frozen<Card>], done: Int, id: CardId) -> Bool {
   cards.any(other => other.column == done and other.blockers.has(id))

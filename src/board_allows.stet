@@ -24,6 +24,35 @@ pub spec fn Board.allows_move_column(self, name: Name, before: Name) -> Bool {
   name != before and @lists(name) and @lists(before) and @columns.last()?.name != name
 }
 
+pub spec fn Board.allows_remove_column(self, name: Name, into: Name?) -> Bool {
+  @columns.size > 2 and any from in 0..@columns.size - 1 {
+    @columns[from].name == name
+      and if into is none {
+        @height(from) == 0
+      } else {
+        any to, other in @columns { other.name == into and @may_merge(from, to) }
+      }
+  }
+}
+
+spec fn Board.may_merge(self, from: Int, to: Int) -> Bool {
+  fits = if @columns.get(to)?.limit is some(limit) {
+    @height(from) + @height(to) <= limit
+  } else {
+    true
+  }
+
+  keeps_order = to != @columns.size - 1 or every card in @cards {
+    every other in @cards {
+      if card.column == from and card.blockers.has(other.id) {
+        other.column == from or other.column == to
+      }
+    }
+  }
+
+  from != to and fits and keeps_order
+}
+
 pub spec fn Board.allows_add(self, column_name: Name, labels: [Name]) -> Bool {
   @cards.size < 2_000
     and Set.of(labels).size <= 8

@@ -76,6 +76,7 @@ fn apply(edit board: Board, command: Command) -> Text {
     :add_column(column, before) => board.add_column(column, before)
     :rename_column(column, name) => board.rename_column(column, name)
     :move_column(column, before) => board.move_column(column, before)
+    :remove_column(column, into) => board.remove_column(column, into)
     :remove(id) => board.remove(id)
     :set_title(id, title) => board.set_title(id, title)
     :label(id, label) => board.label(id, label)
@@ -108,6 +109,7 @@ spec fn allows(board: Board, command: Command) -> Bool {
     :add_column(column, before) => board.allows_add_column(column.name, before)
     :rename_column(column, name) => board.allows_rename_column(column, name)
     :move_column(column, before) => board.allows_move_column(column, before)
+    :remove_column(column, into) => board.allows_remove_column(column, into)
     :add(column, labels, _) => board.allows_add(column, labels)
     :move(id, column, gap) => board.allows_move(id, column, gap.seen)
     :label(id, label) => board.allows_label(id, label)

@@ -432,3 +432,82 @@ test "a column that can't be moved is told why" {
     ("MOVECOLUMN t done before=todo", "last"),
   ])
 }
+
+test "a removed column's cards go to the bottom of another, in their order" {
+  expect outline_after(["REMOVECOLUMN t doing into=todo"]) == "todo 1 2 3 4 | done 5"
+  expect outline_after(["REMOVECOLUMN t todo into=done"]) == "doing:3 3 4 | done 5 1 2"
+  expect outline_after([
+    "LIMIT t doing 4",
+    "MOVE t 2 todo before=1",
+    "REMOVECOLUMN t todo into=doing",
+  ]) == "doing:4 3 4 2 1 | done 5"
+}
+
+test "an empty column can be removed with or without `into`" {
+  into = each("", " into=doing", " into=done")
+  expect outline_after(["ADDCOLUMN t qa before=todo", "LIMIT t doing 2", "REMOVECOLUMN t qa{into}"])
+    == "todo 1 2 | doing:2 3 4 | done 5"
+}
+
+test "a column that can't be removed is told why" {
+  expect_refusals(state_after(team_board + ["LIMIT t done 2", "BLOCK t 3 1"]), [
+    ("REMOVECOLUMN t", "bad"),
+    ("REMOVECOLUMN t todo doing", "bad"),
+    ("REMOVECOLUMN t todo before=doing", "bad"),
+    ("REMOVECOLUMN t todo into=todo", "bad"),
+    ("REMOVECOLUMN u nope into=nope", "bad"),
+    ("REMOVECOLUMN u todo", "no_board"),
+    ("REMOVECOLUMN t nope", "no_column"),
+    ("REMOVECOLUMN t done into=nope", "no_column"),
+    ("REMOVECOLUMN t done into=todo", "last"),
+    ("REMOVECOLUMN t done", "last"),
+    ("REMOVECOLUMN t todo", "not_empty"),
+    ("REMOVECOLUMN t doing into=done", "blocked"),
+    ("REMOVECOLUMN t todo into=done", "full"),
+    ("REMOVECOLUMN t todo into=doing", "full"),
+  ])
+
+  expect_refusals(state_after(["CREATE t todo done:0", "ADD t todo - A"]), [
+    ("REMOVECOLUMN t done", "last"),
+    ("REMOVECOLUMN t todo", "quota"),
+    ("REMOVECOLUMN t todo into=done", "quota"),
+  ])
+}
+
+test "a card that was carried counts as moved, and no other does" {
+  var state = state_after(team_board)
+  expect send(edit state, "REMOVECOLUMN t doing into=todo") == "OK revision=6"
+  expect send(edit state, "MOVE t 3 done seen=5")
+    == "ERR stale card=3 column=todo position=2 revision=6"
+  expect send(edit state, "MOVE t 1 todo after=4 before=3 seen=5")
+    == "OK card=1 column=todo position=3 revision=7"
+
+  // As a lone neighbor, card 3 is ignored.
+  expect send(edit state, "MOVE t 5 todo before=3 seen=5")
+    == "OK card=5 column=todo position=0 revision=8"
+}
+
+test "a card lands right below `after` if its neighbors were carried together" {
+  (merge, seen) = ("REMOVECOLUMN t doing into=todo", each("", " seen=5", " seen=6"))
+  expect outline_after([merge, "MOVE t 1 todo after=4 before=3{seen}"]) == "todo 2 3 4 1 | done 5"
+  expect outline_after([merge, "MOVE t 1 todo after=3 before=4{seen}"]) == "todo 2 3 1 4 | done 5"
+}
+
+test "a drag to a name that has come back is stale" {
+  var state = state_after(team_board + ["ADDCOLUMN t qa before=done", "REMOVECOLUMN t qa"])
+  expect send(edit state, "MOVE t 1 qa seen=6")
+    == "ERR no_column card=1 column=todo position=0 revision=7"
+  expect send(edit state, "ADDCOLUMN t qa before=todo") == "OK revision=8"
+  expect send(edit state, "MOVE t 1 qa seen=6")
+    == "ERR stale card=1 column=todo position=0 revision=8"
+  expect send(edit state, "MOVE t 1 qa") == "OK card=1 column=qa position=0 revision=9"
+}
+
+test "a column can be finished once its blockers are finished, or go along" {
+  var state = state_after(team_board + ["BLOCK t 3 4", "BLOCK t 4 1"])
+  expect send(edit state, "REMOVECOLUMN t doing into=done") == "ERR blocked"
+  expect send(edit state, "MOVE t 1 done").starts_with("OK")
+  expect send(edit state, "REMOVECOLUMN t doing into=done") == "OK revision=9"
+  expect outline(state) == "todo 2 | done 5 1 3 4"
+  expect send(edit state, "REMOVECOLUMN t todo into=done") == "ERR quota"
+}

@@ -421,6 +421,7 @@ test "whoever changes the columns gets what WATCH would send, with their own rep
     "ADDCOLUMN t qa before=doing",
     "RENAMECOLUMN t done live",
     "MOVECOLUMN t todo before=doing",
+    "REMOVECOLUMN t doing into=todo",
   )
   watch = each("WATCH t", "WATCH t bug", "WATCH t unused")
   with_server(() => {
@@ -467,6 +468,32 @@ test "a viewer who has fallen behind gets one view, even if the columns are as t
     expect backlog.filter(line => line.starts_with("VIEW")) == ["VIEW revision=403 lines=402"]
     expect backlog.last_items(403) == send("newcomer", "WATCH t")[..403]
     expect drawn.follow(backlog) == []
+  })
+}
+
+test "a refused change of columns shows nothing, and one that changes nothing sends a view" {
+  with_server(() => {
+    set_up(team_board)
+    view = send("bob", "WATCH t")
+    for (request, reason) in [
+      ("MOVECOLUMN t done before=todo", "last"),
+      ("REMOVECOLUMN t done into=todo", "last"),
+      ("ADDCOLUMN t todo before=done", "exists"),
+      ("RENAMECOLUMN t todo todo", "exists"),
+      ("ADDCOLUMN t todo before=nope", "no_column"),
+      ("ADDCOLUMN t qa", "bad"),
+      ("MOVECOLUMN t todo before=todo", "bad"),
+      ("REMOVECOLUMN t todo into=todo", "bad"),
+      ("REMOVECOLUMN t todo", "not_empty"),
+      ("REMOVECOLUMN t todo into=doing", "full"),
+    ] {
+      expect send("ann", request) == ["ERR {reason}"]
+    }
+
+    expect receive("bob") == []
+    expect send("ann", "MOVECOLUMN t todo before=doing") == ["OK revision=6"]
+    pushed = receive("bob")
+    expect pushed[0] == "VIEW revision=6 lines=8" and pushed[1..] == view[1..9]
   })
 }
 

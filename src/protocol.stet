@@ -13,6 +13,7 @@ pub type Command =
   | add_column(column: Column, before: Name)
   | rename_column(column: Name, name: Name)
   | move_column(column: Name, before: Name)
+  | remove_column(column: Name, into: Name?)
   | add(column: Name, labels: List<Name>, title: Title)
   | move(card: CardId, column: Name, gap: Gap)
   | remove(card: CardId)
@@ -28,7 +29,7 @@ pub fn Command.may_add_data(self) -> Bool {
     :create(_) | :add(_, _, _) | :set_title(_, _) | :label(_, _) | :block(_, _) => true
     :add_column(_, _) | :rename_column(_, _) => true
     :set_limit(_, _) | :move(_, _, _) | :remove(_) | :unlabel(_, _) | :unblock(_, _) => false
-    :move_column(_, _) => false
+    :move_column(_, _) | :remove_column(_, _) => false
   }
 }
 
@@ -49,7 +50,7 @@ pub fn parse(line: [u8]) -> Request {
 
 fn is_verb(word: Str) -> Bool {
   word is "WATCH" | "CREATE" | "LIMIT" | "ADD" | "MOVE" | "REMOVE" | "TITLE" | "LABEL" | "UNLABEL"
-    | "BLOCK" | "UNBLOCK" | "ADDCOLUMN" | "RENAMECOLUMN" | "MOVECOLUMN"
+    | "BLOCK" | "UNBLOCK" | "ADDCOLUMN" | "RENAMECOLUMN" | "MOVECOLUMN" | "REMOVECOLUMN"
 }
 
 // `words` are those after the board's name.
@@ -63,6 +64,9 @@ fn parse_command(verb: Str, words: [Str]) -> Command {
     ("RENAMECOLUMN", [column, name]) => :rename_column(parse_name(column), parse_name(name))
     ("MOVECOLUMN", [column, other]) =>
       :move_column(parse_name(column), parse_other_column(column, "before=", other))
+    ("REMOVECOLUMN", [column]) => :remove_column(parse_name(column), none)
+    ("REMOVECOLUMN", [column, other]) =>
+      :remove_column(parse_name(column), parse_other_column(column, "into=", other))
     ("ADD", [column, labels, ..]) =>
       :add(parse_name(column), parse_labels(labels), parse_title(words[2..]))
     ("MOVE", [card, column, ..]) =>

@@ -12,5 +12,6 @@ pub type Refusal =
   | needed     // The card can't be reopened, because it blocks a finished one.
   | cycle      // The card would block itself, so it could never be finished.
   | last       // The column for finished cards has to stay last.
-  | quota      // The server or the board has no room for more.
+  | not_empty  // The column has cards, and there's nowhere for them to go.
+  | quota      // The server or the board has no room for more, or would be left with one column.
   | unsaved    // The change couldn't be saved.
