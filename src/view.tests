@@ -58,14 +58,16 @@ test "a viewer who has fallen behind gets only the outcome" {
 
 test "a viewer who skips any number of changes ends up with the model's view" (seed: Int) {
   var rng = random.new(seed), expected = Model("t"), state = state_after([expected.create()])
-  var shown = View.blank(), drawn = Screen()
-  for _ in 0..100 {
+  var shown = View.blank(), drawn = Screen(), needs_view = true
+  for _ in 0..125 {
     (request, reply) = expected.step(edit rng)
     expect send(edit state, request) == reply
+    if request.contains("COLUMN") and reply.starts_with("OK") { needs_view = true }
     if rng.below(8) > 0 { continue }
 
     current = state.view("t", "ui")
     update = update_between(shown, current)
+    expect update.is_fresh == needs_view
     kind = if update.is_fresh { "VIEW" } else { "UPDATE" }
     heading = "{kind} revision={current.revision} lines={update.size()}"
     lines = update.columns.map(column => replies.column(column))
@@ -74,5 +76,6 @@ test "a viewer who skips any number of changes ends up with the model's view" (s
     expect drawn.follow([heading] + lines) == []
     expect drawn.picture() == expected.picture("ui")
     shown = current
+    needs_view = false
   }
 }
