@@ -497,6 +497,60 @@ test "a refused change of columns shows nothing, and one that changes nothing se
   })
 }
 
+// Sends each request on a connection of its own, at the same time.
+fn race(requests: [Str]) -> List<Text> {
+  simulate(only: [], () => tasks.map(requests, request => send(request, request)[0]))
+}
+
+test "when a merge and a drag both want a column's last place, one gets it" {
+  with_server(() => {
+    set_up(team_board + ["LIMIT t doing 4"])
+    replies = race(["REMOVECOLUMN t todo into=doing", "MOVE t 5 doing"])
+    expect replies == ["OK revision=7", "ERR full card=5 column=done position=0 revision=7"]
+      or replies == ["ERR full", "OK card=5 column=doing position=2 revision=7"]
+  })
+}
+
+test "a column isn't finished at the same time as its blocker is reopened" {
+  with_server(() => {
+    set_up(team_board + ["BLOCK t 3 5"])
+    replies = race(["REMOVECOLUMN t doing into=done", "MOVE t 5 todo"])
+    expect replies == ["OK revision=7", "ERR needed card=5 column=done position=0 revision=7"]
+      or replies == ["ERR blocked", "OK card=5 column=todo position=2 revision=7"]
+  })
+}
+
+test "while two columns trade a name, a drag lands in the one that its sender saw, or nowhere" {
+  with_server(() => {
+    set_up(team_board)
+    drag = race(["MOVE t 5 doing seen=5", "RENAMECOLUMN t doing qa\nRENAMECOLUMN t todo doing"])[0]
+    (in_qa, in_done) = if drag.starts_with("OK") { ("; 5 - - e", "") } else { ("", "5 - - e") }
+    expect fresh_picture("newcomer", "WATCH t")
+      == ["doing -: 1 bug - a; 2 - - b", "qa 3: 3 bug - c; 4 - - d{in_qa}", "done -: {in_done}"]
+  })
+}
+
+test "when everyone changes columns and drags at once, each screen ends up as a new viewer's would" {
+  with_server(() => {
+    set_up(team_board)
+    watches = ["WATCH t", "WATCH t bug", "WATCH t"]
+    changes = [
+      "ADDCOLUMN t qa before=todo\nMOVE t 1 qa",
+      "MOVE t 3 todo before=1 seen=5\nREMOVECOLUMN t doing into=done",
+      "MOVECOLUMN t todo before=done\nRENAMECOLUMN t todo later",
+    ]
+    received = simulate(only: [], () => {
+      tasks.map_index(3, i => send("client-{i}", "{watches[i]}\n{changes[i]}"))
+    })
+
+    for i in 0..3 {
+      var drawn = Screen()
+      expect drawn.follow(received[i] + receive("client-{i}")).size == 3
+      expect drawn.picture() == fresh_picture("newcomer", watches[i])
+    }
+  })
+}
+
 // ## Failures
 
 test "a move that can't be saved is told where its card is, and is shown to nobody" {
@@ -563,6 +617,23 @@ test "whatever fails, and whatever the reason, a refused move says where its car
       if reply.starts_with("ERR") and reply != "ERR unsure" {
         expect reply.ends_with(" card=3 column=todo position=1 revision=4")
       }
+    }
+  })
+}
+
+test "whatever fails, a column's cards all go or none does, and a merge that was shown is kept" {
+  with_server(() => {
+    set_up(team_board)
+    before = fresh_picture("bob", "WATCH t")
+    (reply, pushed) =
+      simulate(() => (send("ann", "REMOVECOLUMN t doing into=todo"), receive("bob")))
+
+    picture = fresh_picture("newcomer", "WATCH t")
+    if picture == before {
+      expect not (reply + pushed).any(line => line.starts_with("OK") or line.starts_with("VIEW"))
+    } else {
+      expect picture == ["todo -: 1 bug - a; 2 - - b; 3 bug - c; 4 - - d", "done -: 5 - - e"]
+      expect not reply.has("ERR unsaved")
     }
   })
 }
