@@ -11,7 +11,8 @@ import ./words { Name }
 // A large update is sent in pieces, so that a slow reader doesn't hold all of its text in memory.
 const piece_size = 32 << 10
 
-// `shown` is what the client has once it has read all that was sent.
+// `shown` is what the client has once it has read all that was sent, or blank if that's of no more
+// use.
 pub type Viewer { board: Name, label: Name?, shown: Frozen<View> }
 
 // Sends the whole view, which replaces any that the client had.
@@ -74,7 +75,11 @@ fn Viewer.release_old_versions(edit self) {
 
     revision = database.state().revision(@board)
     @shown = memory.run_when_it_fits(() => {
-      Frozen.of(@shown.sharing_cards_with(database.state().view(@board, @label)))
+      current = database.state().view(@board, @label)
+
+      // Once the columns have changed, the next update starts afresh and needs none of it.
+      if not @shown.can_be_updated_to(current) { return Frozen.of(View.blank()) }
+      Frozen.of(@shown.sharing_cards_with(current))
     })
   }
 }

@@ -1,9 +1,10 @@
-// People who watch board t on real sockets, and drag cards within its first column.
+// People who watch board t on real sockets, and drag cards within its column todo.
 import net
 import tasks
 import server/listener
 import ./harness { add_largest_card, converse, count, ensure }
 
+pub const crowd_size = 55
 pub const least_memory = "32M"  // README.md gives this.
 
 pub type Attendee {
@@ -12,7 +13,7 @@ pub type Attendee {
   screen: List<Int> = [],  // The cards' numbers, from the top.
   revision: Int = 0,       // The one that the screen shows.
   pub readonly is_in: Bool = false,
-  confirmed: Int = 0,  // How many of their drags got OK.
+  confirmed: Int = 0,  // How many of their changes got OK.
 }
 
 fn Attendee.new(port: net.Port) -> Attendee {
@@ -39,6 +40,12 @@ pub fn Attendee.drag(edit self, card: Int) {
   }
 }
 
+pub fn Attendee.change_columns(edit self, request: Str) {
+  reply = @ask(request)
+  ensure(reply.starts_with("OK ") or reply == "ERR unsaved", "`{request}` is answered: {reply}")
+  if reply.starts_with("OK ") { @confirmed += 1 }
+}
+
 // A view is brought up to date before each reply.
 fn Attendee.catch_up(edit self) {
   ensure(@ask("WATCH nowhere") == "ERR no_board", "everyone keeps their connection")
@@ -54,6 +61,7 @@ fn Attendee.ask(edit self, request: Str, pause: Duration = 0s) -> Text {
     loop {
       line = @read_line()
       ["VIEW" | "UPDATE", revision, size] = line.split(' ').list() else return line
+      if line.starts_with("VIEW") { @screen.clear() }
       @follow(number(size))
       @revision = number(revision)
     }
@@ -85,7 +93,7 @@ fn number(word: Str) -> Int {
 // ## Meetings
 
 pub fn add_largest_board(port: net.Port) {
-  requests = ["CREATE t todo done"] + List.filled(2_000, add_largest_card("t"))
+  requests = ["CREATE t todo doing done"] + List.filled(2_000, add_largest_card("t"))
   ensure(count(converse(port, requests), "OK") == requests.size, "the board fits")
 }
 
@@ -96,7 +104,7 @@ fn newcomer(port: net.Port) -> Attendee {
   person
 }
 
-// Returns how many drags were confirmed.
+// Returns how many changes were confirmed.
 pub fn hold_meeting(port: net.Port, size: Int, run: fn(edit List<Attendee>)) -> Int {
   first_revision = newcomer(port).revision
   var people = List.filled_by(size, _ => Attendee(port))
@@ -110,7 +118,7 @@ pub fn hold_meeting(port: net.Port, size: Int, run: fn(edit List<Attendee>)) -> 
   _ = tasks.sleep(200ms)
 
   late = newcomer(port)
-  ensure(late.revision == first_revision + confirmed, "just the confirmed drags were saved")
+  ensure(late.revision == first_revision + confirmed, "just the confirmed changes were saved")
   ensure(screens.all(screen => screen == late.screen), "everyone keeps their view")
   confirmed
 }

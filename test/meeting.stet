@@ -3,10 +3,8 @@ import exec
 import net
 import settings
 import tasks
-import ./attendee { add_largest_board, hold_meeting, least_memory }
+import ./attendee { add_largest_board, crowd_size, hold_meeting, least_memory }
 import ./harness { ensure, fill_memory, start_server }
-
-const crowd_size = 55
 
 fn drag_at_once(port: net.Port) {
   confirmed = hold_meeting(port, crowd_size, people => tasks.each(edit people, (i, person) => {

@@ -47,6 +47,9 @@ fn edit_board(port: net.Port) {
     "UNLABEL t 104 {"0".repeat(32)}",
     "LABEL t 104 bug",
     "LIMIT t done 1",
+    "ADDCOLUMN t qa before=todo",
+    "RENAMECOLUMN t qa spare-110",
+    "ADDCOLUMN t spare-111 before=todo",
   ]
   ensure(count(converse(port, blocks + others), "ERR") == 0, "a full board can be edited")
 }
@@ -90,6 +93,8 @@ fn work_with_full_memory(port: net.Port, card: Int) {
     "UNLABEL t {card} {"0".repeat(32)}",
     "UNBLOCK t 100 {card}",
     "REMOVE t {card}",
+    "MOVECOLUMN t spare-{card} before=done",
+    "REMOVECOLUMN t spare-{card}",
   ] {
     lines = converse(port, [request]) catch _ { [] }
     ensure(count(lines, "OK") == 1, "`{request}` works when memory is full")
@@ -104,6 +109,8 @@ fn add_with_full_memory(port: net.Port) {
     "TITLE t 103 A longer title",
     "LABEL late 1 bug",
     "BLOCK t 300 301",
+    "ADDCOLUMN t qa before=done",
+    "RENAMECOLUMN t done live",
   ] {
     lines = converse(port, [request]) catch _ { [] }
     ensure(lines == ["ERR unsaved"], "`{request}` is refused when memory is full")
