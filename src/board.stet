@@ -1,5 +1,5 @@
 // One board, and the rules for changing it. Other modules can't write its fields.
-part board_allows, board_columns
+part board_allows, board_columns, board_lemmas
 
 import server/store
 import ./blockers
@@ -76,11 +76,30 @@ pub type Board {
     if succeeds { @revision == old @revision + 1 } else { identical(self, old self) }
   }
 
-  // **No lost cards.** Only these three add, lose, move or reorder a card.
-  claim every method except [add, remove, move] { same_places(@cards, old @cards) }
+  // **No lost cards.** Only these add, lose, move or reorder a card, or renumber its column.
+  claim every method except [add, remove, move, add_column, move_column, remove_column] {
+    same_places(@cards, old @cards)
+  }
 
   // Nothing else touches the columns or their limits.
-  claim every method except [set_limit] { @columns == old @columns }
+  claim every method except [set_limit, add_column, rename_column, move_column, remove_column] {
+    @columns == old @columns
+  }
+
+  claim every method except [add_column, rename_column, move_column, remove_column] {
+    @column_changes == old @column_changes
+  }
+
+  // **Names.** A column that gets a name says when, and no change hides that from a later move.
+  claim every method {
+    every column in @columns {
+      column.named_at > old @revision
+        or any was in old @columns { was.name == column.name and was.named_at == column.named_at }
+    }
+  }
+
+  // **The finished column** stays last. Renaming it leaves it there too.
+  claim every method except [rename_column] { @columns.last()?.name == (old @columns).last()?.name }
 
   // **Cycles.** No change makes cards block each other in a circle. A new board has no cards.
   claim every method {
@@ -314,6 +333,11 @@ pub fn Board.move(edit self, id: CardId, column_name: Name, gap: Gap) {
 
   claim if succeeds {
     every card in @cards { card.id != id or card.placed_at > old @revision }
+  }
+
+  // Nor does their card go to a column that has got its name since.
+  claim if succeeds and gap.seen is some(seen) {
+    every card in @cards { card.id != id or @columns[card.column].named_at <= seen }
   }
 
   // **Neighbors.** It lands between its neighbors, if they're still in that column and in order.

@@ -50,6 +50,16 @@ pub proof fn lands_by_a_neighbor(stack: [Frozen<Card>], gap: Gap) {
     (at > 0 and stack[at - 1].id == gap.after) or (at < stack.size and stack[at].id == gap.before)
   }
 
+  // If both have been still equally long, it lands right below `after`, even if they've crossed.
+  claim if has_unique_ids(stack) {
+    every i, upper in stack {
+      if upper.id == gap.after
+          and stack.any(lower => lower.id == gap.before and lower.placed_at == upper.placed_at) {
+        at == i + 1
+      }
+    }
+  }
+
   // A drop above the top card goes to the top, and one below the bottom card goes to the bottom.
   claim if stack.size > 0 and gap.after is none and gap.before == stack[0].id { at == 0 }
   claim if has_unique_ids(stack)

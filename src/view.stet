@@ -24,6 +24,7 @@ pub fn View.of_board(board: Board, label: Name?) -> View {
   claim result.cards
     == board.cards.filter(card => if label is some(name) { card.labels.has(name) } else { true })
   claim result.columns == board.columns and result.revision == board.revision
+  claim result.column_changes == board.column_changes
 
   cards = if label is some(name) {
     board.cards.filter(card => card.labels.has(name))
@@ -76,6 +77,22 @@ pub fn Update.size(self) -> Int { @columns.size + @left.size + @placed.size }
 // An update can't rename, move or remove a column, so a viewer starts afresh when the columns
 // change.
 pub fn update_between(shown: View, current: View) -> Update {
+  // **Fresh views.** A new viewer starts afresh, and so does one who has missed a change of
+  // columns.
+  claim result.is_fresh
+    == (shown.columns.is_empty() or shown.column_changes != current.column_changes)
+  claim if result.is_fresh { result.columns == current.columns and result.left.is_empty() }
+
+  // **Updates.** Whatever a viewer had, following the update gives them exactly the current view.
+  claim every column: Int {
+    spec kept = if result.is_fresh { [] } else { take_out(in_column(shown.cards, column), result) }
+    put_in(kept, column, result.placed) == in_column(current.cards, column)
+  }
+
+  // Nobody is sent a card that their view hides, or told that one has left when it hasn't.
+  claim every placement in result.placed { current.cards.has(placement.card) }
+  claim every id in result.left { current.cards.all(card => card.id != id) }
+
   if shown.can_be_updated_to(current) { return differences(shown, current) }
   Update { ..differences(View.blank(), current), is_fresh: true }
 }
@@ -85,13 +102,11 @@ pub fn View.can_be_updated_to(self, current: View) -> Bool {
 }
 
 fn differences(shown: View, current: View) -> Update {
-  // **Updates.** Whatever a viewer had, following the update gives them exactly the current view.
   claim every column: Int {
     put_in(take_out(in_column(shown.cards, column), result), column, result.placed)
       == in_column(current.cards, column)
   }
 
-  // Nobody is sent a card that their view hides, or told that one has left when it hasn't.
   claim every placement in result.placed { current.cards.has(placement.card) }
   claim every id in result.left { current.cards.all(card => card.id != id) }
 
