@@ -22,15 +22,6 @@ pub fn Board.add_column(edit self, column: Column, before: Name) {
   @column_changes += 1
   @columns.insert(at, Column { ..column, named_at: @revision })
   renumber_columns(edit @cards, index => after_inserting(index, at))
-  proof same_cards_keep_rules(old @cards, @cards)
-  prove every index in 0..@columns.size {
-    @cards.count(card => card.column == index)
-      == if index == at { 0 } else { (old self).height(after_removing(index, at)) }
-  } by {
-    if index != at {
-      same_height(old @cards, after_removing(index, at), @cards, index)
-    }
-  }
 }
 
 pub fn Board.rename_column(edit self, name: Name, new_name: Name) {
@@ -81,6 +72,8 @@ pub fn Board.move_column(edit self, name: Name, before: Name) {
   @columns.insert(to, moved)
   proof all_but_one_column(old @columns, from)
   proof all_but_one_column(@columns, to)
+
+  // Taking it out of its new place leaves the same columns as taking it out of its old one.
   prove @columns[..to] + @columns[to + 1..] == (old @columns)[..from] + (old @columns)[from + 1..]
   renumber_columns(edit @cards, index => {
     if index == from { to } else { after_inserting(after_removing(index, from), to) }

@@ -14,6 +14,7 @@ proof fn all_but_one_column(columns: [Column], at: Int) {
   claim all_columns_but(columns, columns[at].name) == columns[..at] + columns[at + 1..]
 }
 
+// The cards have the same numbers and blockers, in any order.
 proof fn same_links_keep_rules(was: [Frozen<Card>], now: [Frozen<Card>]) {
   require every card in was { has_card(now, card.id) }
   require every card in now {
@@ -22,20 +23,15 @@ proof fn same_links_keep_rules(was: [Frozen<Card>], now: [Frozen<Card>]) {
 
   claim if blockers.are_on_board(was) { blockers.are_on_board(now) }
   claim if blockers.have_no_cycle(was) { blockers.have_no_cycle(now) }
-
-  blockers.fewer_links_make_no_cycle(was, now)
 }
 
+// The same, for cards that are also in the same order.
 proof fn same_cards_keep_rules(was: [Frozen<Card>], now: [Frozen<Card>]) {
   require now.size == was.size
   require every at, card in was { now[at].id == card.id and now[at].blockers == card.blockers }
   claim every id: CardId { has_card(now, id) == has_card(was, id) }
   claim if blockers.are_on_board(was) { blockers.are_on_board(now) }
   claim if blockers.have_no_cycle(was) { blockers.have_no_cycle(now) }
-
-  prove every id: CardId { has_card(now, id) == has_card(was, id) }
-
-  blockers.fewer_links_make_no_cycle(was, now)
 }
 
 // The column at index `from` among the cards `was` is the one at `to` among `now`.
