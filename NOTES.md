@@ -55,7 +55,8 @@ None.
   `ADDCOLUMN` and `RENAMECOLUMN` that isn't malformed then gets `ERR unsaved`. The other requests still
   work, so cards can be removed to make room.
 - Changes wait their turn if there isn't memory to save them together. One that runs out of memory even
-  so gets `ERR unsaved`, as it may while many people are slowly reading a large board.
+  so gets `ERR unsaved`, as it may while many people are slowly reading a large board, after a `WATCH`
+  or a change of columns.
 - A connection's first `WATCH` gets `BYE busy` if three quarters of the memory limit is in use.
 - A line may have 4,096 bytes. An empty one isn't a request, so it closes the connection.
 - A line that's still unfinished after 30 seconds gets `BYE idle`, and isn't run. For a viewer, each

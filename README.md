@@ -37,6 +37,22 @@ Connect with any line client, such as `nc 127.0.0.1 7400`, and type the lines th
     > MOVE web 1 doing seen=4
     ERR full card=1 column=todo position=1 revision=4
 
+The team now wants a review step. Everyone who's watching gets a fresh view, and can drag cards there.
+
+    > ADDCOLUMN web review:2 before=done
+    VIEW revision=5 lines=6
+    COLUMN todo -
+    COLUMN doing 1
+    COLUMN review 2
+    COLUMN done -
+    ENTER 3 todo 0 bug,ui - Fix menu
+    ENTER 1 todo 1 bug - Fix login
+    OK revision=5
+    > MOVE web 3 review seen=5
+    UPDATE revision=6 lines=1
+    SHIFT 3 review 0 bug,ui - Fix menu
+    OK card=3 column=review position=0 revision=6
+
 ## Requests
 A request is a line of UTF-8, with one space between words. Each gets one `OK` or `ERR` line, in order.
 
@@ -44,6 +60,10 @@ A request is a line of UTF-8, with one space between words. Each gets one `OK` o
 |-|-|
 | `CREATE board column[:limit] …` | Creates a board with 2 to 32 columns. Cards in the last one are finished. |
 | `LIMIT board column limit` | Changes a column's limit. `-` is no limit. |
+| `ADDCOLUMN board column[:limit] before=other` | Adds an empty column just before `other`. |
+| `RENAMECOLUMN board column name` | Renames a column. It keeps its place, limit and cards. |
+| `MOVECOLUMN board column before=other` | Puts a column just before `other`, even if it's already there. |
+| `REMOVECOLUMN board column [into=other]` | Removes a column. With `into`, all its cards go to the bottom of `other`, in their order. |
 | `ADD board column labels title` | Adds a card at the bottom. `labels` is like `bug,ui`, or `-` for none. |
 | `MOVE board card column [after=card] [before=card] [seen=revision]` | Moves a card. |
 | `REMOVE board card` | Removes a card, which then blocks no others. |
@@ -62,14 +82,16 @@ there's such a card. That position is on the full board, and 0 is the top.
 
 | `ERR` | Why |
 |-|-|
-| `stale` | The card was moved after the revision in `seen`, or the board hasn't reached that revision. |
+| `stale` | The card was moved after the revision in `seen`, the column was added or renamed after it, or the board hasn't reached it. |
 | `blocked` | A finished card would have an unfinished blocker. |
 | `needed` | The card can't be reopened, because it blocks a finished card. |
 | `full` | The column would be over its limit. Cards that your view hides count too. |
 | `cycle` | The card would block itself, directly or through others. |
-| `no_board`, `no_column`, `no_card`, `exists` | The request names something that's missing, or a board that's already there. |
-| `quota` | It would go over one of the counts above. |
-| `bad`, `unknown` | The arguments are malformed, or it isn't a request. `unknown` closes the connection. |
+| `last` | The last column can be renamed, but can't be moved or removed. |
+| `not_empty` | The column has cards, and there's no `into`. |
+| `no_board`, `no_column`, `no_card`, `exists` | The request names something that's missing, or its new name for a board or a column is taken. |
+| `quota` | It would go over one of the counts above, or leave a board with one column. |
+| `bad`, `unknown` | The arguments are malformed, as when `MOVECOLUMN` or `REMOVECOLUMN` names one column twice, or it isn't a request. `unknown` closes the connection. |
 | `unsaved`, `unsure` | Saving failed, as when the disk or the memory is full. After `unsure`, or no reply at all, look at the board before you try again. |
 
 Before it hangs up, the server may send `BYE` and `busy` (it has no room for this client), `stopping`,
@@ -81,10 +103,14 @@ your screen showed when the drag began. Send it, or you may undo a move that you
 
 A neighbor is ignored if it's no longer in that column.
 - With both left, the card lands right below `after`. But if they've crossed, or `after` was moved
-  since `seen`, it lands next to whichever has been still for longer.
+  since `seen`, it lands next to whichever has been still for longer. In a tie, it lands right below
+  `after`.
 - With one left, it lands next to that one. But if that one was moved or added since `seen`, it's
   ignored too.
 - With neither, it goes to the top if you sent only `before`, and otherwise to the bottom.
+
+A card that `into` carried counts as moved, both as a neighbor and for `stale`. No other change of
+columns moves a card.
 
 A move is refused only if it's stale, or if it changes the card's column and is `blocked`, `needed` or
 `full`.
@@ -105,6 +131,9 @@ order, at its position. These positions count only the cards in your view.
 An update can arrive at any time between replies, and your view is brought up to date before each
 reply. Changes to hidden cards send nothing. If you fall behind, one update covers all that you missed.
 
+After a column is added, renamed, moved or removed, you get a `VIEW` in place of an `UPDATE`. It's what
+`WATCH` would send, without the `OK`.
+
 ## What's proved
 For every board, whatever has been done to it:
 - Every card is in exactly one column, no column is over its limit, and no card is finished while a
@@ -122,12 +151,22 @@ For each change to a board:
   hasn't been moved since `seen`.
 - A card that's dropped at the top or the bottom of a column lands there if its neighbor has been moved
   since `seen`.
-- A move that sends `seen` never undoes a later move of its card.
+- A move that sends `seen` never undoes a later move of its card, and never puts it in a column that was
+  added or renamed later. No other change gives a column a name, or makes its name seem older.
+
+For each change of columns:
+- A new column is empty, and a new or moved one is just before `other`. A renamed one keeps its place,
+  limit and cards. The other columns keep their names, limits and order, and the last one stays last.
+- No card is lost, copied or reordered. Only a card that `into` carries changes its column, becomes
+  finished or counts as moved.
+- Those cards all go to the bottom of `other`, in their order, with their titles, labels and blockers,
+  and they all count as moved. After a refusal, none has gone.
 
 For each request other than `WATCH`, once it has been parsed and until it's saved:
 - It's accepted if it names things that exist, isn't stale, makes no cycle, and breaks no limit,
-  blocker or quota. `CREATE` needs a new name and 2 to 32 different columns. Anything else is refused,
-  and changes nothing.
+  blocker or quota. `CREATE` needs a new name and 2 to 32 different columns. A column's new name has to
+  be free. One that's moved or removed can't be the last or be its own `other`, and one that's removed
+  without `into` has to be empty. Anything else is refused, and changes nothing.
 - It leaves the other boards alone, and no card leaves its board except the one that `REMOVE` names.
 - A new board's revision is 0, each change adds exactly one, and its `OK` line ends with that revision.
 - The reply to a `MOVE` gives the card's number, its true column and position, and the revision, even
@@ -136,6 +175,9 @@ For each request other than `WATCH`, once it has been parsed and until it's save
 For a viewer:
 - A view is the full board with the other cards removed. From any earlier view, following the update
   gives exactly the current view's cards, in order, and it carries no card that the view hides.
+- Each of the four changes of columns adds one to a count on its board, and nothing else does. An
+  update starts from an empty screen, with every column in order, exactly if the viewer has no earlier
+  view or has one with a different count.
 - An `ENTER`, `SHIFT` or `EDIT` line gives the number, column, position, blockers and title that the
   update has for its card.
 
@@ -151,19 +193,20 @@ run out.
   `LEAVE` lines, and that those lines are all sent, in order.
 - That a reply to `ADD`, or to a move that's `unsaved`, looks up the right card.
 - That each viewer is sent the updates for their own board and label, when they're due.
-- Which reason a refusal gives, whether an update says `ENTER`, `SHIFT` or `EDIT`, and its `COLUMN` lines.
+- Which reason a refusal gives, whether an update says `ENTER`, `SHIFT` or `EDIT`, the text of its
+  `COLUMN` lines, and which columns an `UPDATE` lists.
 - That an update leaves out the cards that haven't changed, so changes to hidden cards send nothing.
 - That requests which arrive together are carried out one at a time.
 - That a change which was confirmed or shown survives a crash, a power loss or a failing disk.
-- That cards can still be moved and removed when boards have filled the memory.
+- That cards and columns can still be moved and removed when boards have filled the memory.
 - That when memory is short, everyone in a meeting keeps their connection and their view, and each
-  drag gets `OK` or `ERR unsaved`.
+  drag or change of columns gets `OK` or `ERR unsaved`.
 - The longest line, the time limits for a line, a silent client and a stuck viewer, and each `BYE`.
 
 The tests compare the server with a plain model, on one board and on two, and run it with racing clients
 and simulated faults. test/run.stet runs the built server with the largest board, and fills it with
-clients and with cards. test/meeting.stet and test/drawn_meetings.stet hold meetings on it with its
-memory full, at 32 and 64 MB.
+clients and with cards. The other scripts in test/ hold meetings on it and change its columns with its
+memory full, at 32 and 64 MB. The compiler checks that boards which earlier releases saved can be read.
 
 ## What's checked as it runs
 - On every save: no board is removed, and one that changes gets the next revision. This is proved too.
@@ -177,10 +220,14 @@ viewers. With 2,000 cards it took 10 to 15 ms, and about 200 ms if 500 people we
 memory each. With memory full, changes to a large board are saved one at a time, and 55 people who
 dragged at once were answered in 2 to 3 seconds.
 
-A board's columns are fixed when it's created, and a board can't be removed.
+A change of columns sends every viewer their whole view, which is over 1 MB for the largest board. With
+memory full, changes can get `ERR unsaved` until a crowd has read theirs.
+
+A board can't be removed.
 
 ## The code
-In src/, **board** has the rules, with **placement** and **blockers**, and **view** works out updates.
+In src/, **board** has the rules, with **board_columns**, **placement** and **blockers**, and **view**
+works out updates.
 **protocol** parses requests, **commands** carries them out on the stored **state**, and **replies**
 words the answers. **talk** handles a connection, and **viewer** keeps its view current.
 **memory** decides what there's room for.
