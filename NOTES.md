@@ -1,7 +1,9 @@
 # Notes
 
 ## Open questions
-None.
+- Should a swap be refused because of blockers? Its ticket allows "any two cards" and lists no such
+  refusal, but rule 3 and SPEC.md forbid finishing a card before its blockers. The rule is kept, so a
+  swap that would break it gets `blocked` or `needed`, as a move does.
 
 ## Rules that always hold
 1. Every card is in exactly one column. Dragging one never loses, copies or reorders another, and nor
@@ -22,6 +24,10 @@ None.
 13. When the columns change, only a card that `into` carries changes its column or becomes finished.
 14. When I say what I saw, my card never lands in a different column from the one that had that name on
     my screen.
+15. A swap moves both of its cards or neither, and nobody ever sees half of one, even after a crash.
+16. After a swap, every other card has the same column and position on the full board.
+17. A refused swap changes nothing. Unless it's `bad`, it tells me where my card really is, if both
+    cards exist.
 
 ## Other rules that a user would notice
 - When two people drag the same card, the first to arrive wins, if the moves say which revision their
@@ -43,9 +49,13 @@ None.
 - A meeting is tens of people, and the speed that README.md gives is enough for that.
 - If a move has several things wrong with it, the reason is the first of `stale`, `blocked`, `needed`
   and `full`.
+- If a swap has several things wrong with it, the reason is the first of `bad`, `no_board`, `no_card`,
+  `stale`, `blocked` and `needed`, whichever of its cards is at fault.
+- A swap's blockers are judged as if both cards had moved. So a card that would be finished by trading
+  places with its own blocker is `blocked`.
 - A card's number is never used again on its board.
 - Adding a label or a blocker that's already there succeeds, and so does removing one that isn't.
-- A card that's dragged gets a `SHIFT` even if it ends up in the same place in your view.
+- A card that's dragged or swapped gets a `SHIFT` even if it ends up in the same place in your view.
 - A card's blockers are listed by number even if your view hides them.
 - A title can't hold a control character, or an override, embedding or isolate of the text's direction.
   It may hold the plain direction marks U+200E, U+200F and U+061C, which count toward its 256 bytes and
