@@ -77,7 +77,7 @@ pub type Board {
   }
 
   // **No lost cards.** Only these add, lose, move or reorder a card, or renumber its column.
-  claim every method except [add, remove, move, add_column, move_column, remove_column] {
+  claim every method except [add, remove, move, swap, add_column, move_column, remove_column] {
     same_places(@cards, old @cards)
   }
 
@@ -401,6 +401,35 @@ fn Board.refusal_to_move(self, card: Card, column: Size, seen: Int?) -> Refusal?
   if column == @done() and blockers.is_waiting(@cards, @done(), card) { return :blocked }
   if card.column == @done() and blockers.is_needed(@cards, @done(), card.id) { return :needed }
   if @is_full(column) { :full } else { none }
+}
+
+// ## Swaps
+
+// Gives each of two cards the other's column and position.
+pub fn Board.swap(edit self, id: CardId, other_id: CardId, seen: Int?) {
+  if id == other_id { fail Refusal.bad }
+  (at, other_at) = (@index_of(id), @index_of(other_id))
+  (one, other) = (@cards[at].value, @cards[other_at].value)
+  if @refusal_to_swap(one, other, seen) is some(reason) { fail reason }
+
+  @revision += 1
+  @cards[at] = Frozen.of(Card { ..other, column: one.column, placed_at: @revision })
+  @cards[other_at] = Frozen.of(Card { ..one, column: other.column, placed_at: @revision })
+}
+
+fn Board.refusal_to_swap(self, one: Card, other: Card, seen: Int?) -> Refusal? {
+  last_move = max(one.placed_at, other.placed_at)
+  if seen is some(revision) and not (last_move <= revision <= @revision) { return :stale }
+  if one.column == other.column { return none }
+  if other.column == @done() { return @refusal_to_finish_in_place_of(one, other) }
+  if one.column == @done() { @refusal_to_finish_in_place_of(other, one) } else { none }
+}
+
+fn Board.refusal_to_finish_in_place_of(self, card: Card, reopened: Card) -> Refusal? {
+  // That blocker is finished now, but wouldn't be afterward.
+  if card.blockers.has(reopened.id) { return :blocked }
+  if blockers.is_waiting(@cards, @done(), card) { return :blocked }
+  if blockers.is_needed(@cards, @done(), reopened.id) { :needed } else { none }
 }
 
 // ## Blockers

@@ -94,6 +94,44 @@ spec fn Board.may_move(self, card: Card, column: Int, seen: Int?) -> Bool {
   is_current and (column == card.column or (@has_room(column) and keeps_order))
 }
 
+pub spec fn Board.allows_swap(self, id: CardId, other_id: CardId, seen: Int?) -> Bool {
+  id != other_id and any one in @cards {
+    any other in @cards {
+      one.id == id and other.id == other_id and @may_swap(one, other, seen)
+    }
+  }
+}
+
+spec fn Board.may_swap(self, one: Card, other: Card, seen: Int?) -> Bool {
+  last = @columns.size - 1
+  is_current = if seen is some(revision) {
+    one.placed_at <= revision and other.placed_at <= revision and revision <= @revision
+  } else {
+    true
+  }
+
+  // Once both have moved, no finished card has an unfinished blocker.
+  keeps_order = every card in @cards {
+    every blocker in @cards {
+      if card.blockers.has(blocker.id) and column_after_swap(card, one, other) == last {
+        column_after_swap(blocker, one, other) == last
+      }
+    }
+  }
+
+  is_current and keeps_order
+}
+
+spec fn column_after_swap(card: Card, one: Card, other: Card) -> Int {
+  if card.id == one.id {
+    other.column
+  } else if card.id == other.id {
+    one.column
+  } else {
+    card.column
+  }
+}
+
 pub spec fn Board.allows_block(self, id: CardId, blocker: CardId) -> Bool {
   last = @columns.size - 1
   not blockers.leads_to(@cards, blocker, id) and any card in @cards {

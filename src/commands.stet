@@ -72,6 +72,14 @@ fn apply(edit board: Board, command: Command) -> Text {
 
       return replies.placed(board.locate(id))
     }
+    :swap(id, other, seen) => {
+      board.swap(id, other, seen) catch reason {
+        if reason is :bad | :no_card { fail reason }
+        fail RefusedMove { reason, location: board.locate(id) }
+      }
+
+      return replies.placed(board.locate(id))
+    }
     :set_limit(column, limit) => board.set_limit(column, limit)
     :add_column(column, before) => board.add_column(column, before)
     :rename_column(column, name) => board.rename_column(column, name)
@@ -88,11 +96,19 @@ fn apply(edit board: Board, command: Command) -> Text {
   replies.ok(board.revision)
 }
 
-// Returns the reply to a command that couldn't be saved. A move is told where its card still is, if
-// there's such a card.
+// Returns the reply to a command that couldn't be saved. A move or a swap is told where its card
+// still is, if each card that it would have moved exists.
 pub fn refuse_unsaved(saved: State, name: Name, command: Command) -> Text {
-  :move(id, _, _) = command else return replies.refused(:unsaved)
-  location = saved.locate(name, id) catch :no_board | :no_card { return replies.refused(:unsaved) }
+  location = match command {
+    :move(id, _, _) => saved.locate(name, id)
+    :swap(id, other, _) => {
+      _ = saved.locate(name, other)
+      saved.locate(name, id)
+    }
+    else => return replies.refused(:unsaved)
+  } catch :no_board | :no_card {
+    return replies.refused(:unsaved)
+  }
 
   replies.refused_move(RefusedMove { reason: :unsaved, location })
 }
@@ -112,6 +128,7 @@ spec fn allows(board: Board, command: Command) -> Bool {
     :remove_column(column, into) => board.allows_remove_column(column, into)
     :add(column, labels, _) => board.allows_add(column, labels)
     :move(id, column, gap) => board.allows_move(id, column, gap.seen)
+    :swap(id, other, seen) => board.allows_swap(id, other, seen)
     :label(id, label) => board.allows_label(id, label)
     :block(id, blocker) => board.allows_block(id, blocker)
     :remove(id) | :set_title(id, _) | :unlabel(id, _) | :unblock(id, _) => has_card(board.cards, id)

@@ -1,5 +1,5 @@
 import ./board { Column }
-import ./helpers { layout, send, state_after, team_board }
+import ./helpers { busy_board, layout, send, state_after, team_board }
 import ./protocol
 
 test "a new card goes to the bottom of its column, if there's room" {
@@ -308,6 +308,87 @@ test "a card has at most 32 blockers" {
 
   expect send(edit state, "BLOCK t 1 34") == "ERR quota"
   expect send(edit state, "BLOCK t 1 33").starts_with("OK")
+}
+
+// ## Swaps
+
+test "two cards trade places, even between two full columns" {
+  var state = state_after(busy_board)
+  expect send(edit state, "SWAP t 5 6 seen=7") == "OK card=5 column=review position=0 revision=8"
+  expect layout(state) == "1 2 3 | 4 6 | 5 | 7"
+  expect send(edit state, "SWAP t 2 1") == "OK card=2 column=todo position=0 revision=9"
+  expect layout(state) == "2 1 3 | 4 6 | 5 | 7"
+}
+
+test "a swap is stale if either card was moved or added since, or its revision is yet to come" {
+  var state = state_after(busy_board + ["MOVE t 3 todo before=1"])
+  for rest in ["3 seen=7", "4 seen=9", "7 seen=6"] {
+    expect send(edit state, "SWAP t 1 {rest}")
+      == "ERR stale card=1 column=todo position=1 revision=8"
+  }
+
+  expect send(edit state, "SWAP t 3 1 seen=7")
+    == "ERR stale card=3 column=todo position=0 revision=8"
+
+  // It names no column, so a new name doesn't matter.
+  expect send(edit state, "RENAMECOLUMN t doing work") == "OK revision=9"
+  expect send(edit state, "SWAP t 1 4 seen=7") == "OK card=1 column=work position=0 revision=10"
+}
+
+test "both cards of a swap count as moved, for `stale` and as neighbors" {
+  var state = state_after(busy_board + [each("SWAP t 1 3", "SWAP t 3 1")])
+  expect send(edit state, "MOVE t 3 done seen=7")
+    == "ERR stale card=3 column=todo position=0 revision=8"
+  expect send(edit state, "MOVE t 4 todo before=1 seen=7")
+    == "OK card=4 column=todo position=0 revision=9"
+}
+
+test "a card lands right below `after` if its neighbors have traded places" {
+  state = state_after(busy_board + ["SWAP t 1 2", "MOVE t 4 todo after=1 before=2 seen=7"])
+  expect layout(state) == "2 1 4 3 | 5 | 6 | 7"
+}
+
+test "a swap that makes no sense is told why" {
+  expect_refusals(state_after(busy_board), [
+    ("SWAP t 1", "bad"),
+    ("SWAP t 1 1", "bad"),
+    ("SWAP t 1 01", "bad"),
+    ("SWAP nope 9 9", "bad"),
+    ("SWAP t 1 todo", "bad"),
+    ("SWAP t 1 2 7", "bad"),
+    ("SWAP t 1 2 after=3", "bad"),
+    ("SWAP t 1 2 seen=", "bad"),
+    ("SWAP t 1 2 seen=7 seen=7", "bad"),
+    ("SWAP nope 1 2", "no_board"),
+    ("SWAP t 1 9", "no_card"),
+    ("SWAP t 1 9 seen=0", "no_card"),
+    ("SWAP t 9 1 seen=0", "no_card"),
+  ])
+}
+
+test "a swap can't leave a finished card with an unfinished blocker, whichever card comes first" {
+  (links, reason) = each(
+    ("1 2", "blocked"),
+    ("1 7", "blocked"),  // Its blocker is the card that it would reopen.
+    ("8 7", "needed"),
+    ("1 2,8 7", "blocked"),
+    ("1 7,8 7", "blocked"),
+  )
+  var state = state_after(busy_board + ["ADD t done - h"])
+  for link in links.split(',') { expect send(edit state, "BLOCK t {link}").starts_with("OK") }
+
+  for (cards, place) in [("1 7", "card=1 column=todo"), ("7 1", "card=7 column=done")] {
+    location = "{place} position=0 revision={state.board("t").revision}"
+    expect send(edit state, "SWAP t {cards}") == "ERR {reason} {location}"
+    expect send(edit state, "SWAP t {cards} seen=0") == "ERR stale {location}"
+  }
+}
+
+test "blockers don't stop a swap that leaves every finished card's blockers finished" {
+  var state =
+    state_after(busy_board + ["ADD t done - h", "BLOCK t 8 7", "BLOCK t 1 7", "BLOCK t 4 1"])
+  for cards in ["1 4", "7 8", "1 8"] { expect send(edit state, "SWAP t {cards}").starts_with("OK") }
+  expect layout(state) == "4 2 3 | 8 5 | 6 | 1 7"
 }
 
 // ## Columns

@@ -53,3 +53,16 @@ pub const team_board: List<Str> = [
   "ADD t doing - d",
   "ADD t done - e",
 ]
+
+// Its layout is "1 2 3 | 4 5 | 6 | 7", at revision 7, and both middle columns are full. Cards 1, 3,
+// 5 and 6 are bugs.
+pub const busy_board: List<Str> = [
+  "CREATE t todo doing:2 review:1 done",
+  "ADD t todo bug a",
+  "ADD t todo - b",
+  "ADD t todo bug c",
+  "ADD t doing - d",
+  "ADD t doing bug e",
+  "ADD t review bug f",
+  "ADD t done - g",
+]

@@ -16,6 +16,7 @@ pub type Command =
   | remove_column(column: Name, into: Name?)
   | add(column: Name, labels: List<Name>, title: Title)
   | move(card: CardId, column: Name, gap: Gap)
+  | swap(card: CardId, other: CardId, seen: Int?)
   | remove(card: CardId)
   | set_title(card: CardId, title: Title)
   | label(card: CardId, label: Name)
@@ -29,7 +30,7 @@ pub fn Command.may_add_data(self) -> Bool {
     :create(_) | :add(_, _, _) | :set_title(_, _) | :label(_, _) | :block(_, _) => true
     :add_column(_, _) | :rename_column(_, _) => true
     :set_limit(_, _) | :move(_, _, _) | :remove(_) | :unlabel(_, _) | :unblock(_, _) => false
-    :move_column(_, _) | :remove_column(_, _) => false
+    :swap(_, _, _) | :move_column(_, _) | :remove_column(_, _) => false
   }
 }
 
@@ -50,7 +51,7 @@ pub fn parse(line: [u8]) -> Request {
 
 fn is_verb(word: Str) -> Bool {
   word is "WATCH" | "CREATE" | "LIMIT" | "ADD" | "MOVE" | "REMOVE" | "TITLE" | "LABEL" | "UNLABEL"
-    | "BLOCK" | "UNBLOCK" | "ADDCOLUMN" | "RENAMECOLUMN" | "MOVECOLUMN" | "REMOVECOLUMN"
+    | "BLOCK" | "UNBLOCK" | "ADDCOLUMN" | "RENAMECOLUMN" | "MOVECOLUMN" | "REMOVECOLUMN" | "SWAP"
 }
 
 // `words` are those after the board's name.
@@ -71,6 +72,9 @@ fn parse_command(verb: Str, words: [Str]) -> Command {
       :add(parse_name(column), parse_labels(labels), parse_title(words[2..]))
     ("MOVE", [card, column, ..]) =>
       :move(parse_card(card), parse_name(column), parse_gap(words[2..]))
+    ("SWAP", [card, other]) => parse_swap(card, other, none)
+    ("SWAP", [card, other, seen]) =>
+      parse_swap(card, other, parse_number(seen.strip_prefix("seen=") else fail Refusal.bad))
     ("REMOVE", [card]) => :remove(parse_card(card))
     ("TITLE", [card, ..]) => :set_title(parse_card(card), parse_title(words[1..]))
     ("LABEL", [card, label]) => :label(parse_card(card), parse_name(label))
@@ -94,6 +98,13 @@ fn parse_gap(words: [Str]) -> Gap {
   }
 
   gap
+}
+
+// Naming a card twice is malformed, even if there's no such board or no memory to save it.
+fn parse_swap(card: Str, other: Str, seen: Int?) -> Command {
+  (id, other_id) = (parse_card(card), parse_card(other))
+  if id == other_id { fail Refusal.bad }
+  :swap(id, other_id, seen)
 }
 
 // Reads "doing:3", or "todo" for a column with no limit.

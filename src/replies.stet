@@ -4,7 +4,7 @@ import ./card { CardId }
 import ./refusal { Refusal }
 import ./view { Placement }
 
-// A move that was refused, and where its card really is.
+// A move or a swap that was refused, and where its card really is.
 pub data RefusedMove { reason: Refusal, location: Location }
 
 pub fn ok(revision: Int) -> Text { "OK revision={revision}" }
