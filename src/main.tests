@@ -4,7 +4,7 @@ import tasks
 import server/scenarios {
   checkpoint, power_loss, send_sigterm, set_disk_fault, start, wait, write_bytes,
 }
-import ./helpers { team_board }
+import ./helpers { busy_board, team_board }
 import ./model { Model }
 import ./screen { Screen }
 
@@ -551,6 +551,103 @@ test "when everyone changes columns and drags at once, each screen ends up as a 
   })
 }
 
+// ## Swaps
+
+test "a viewer gets both halves of a swap in one update" {
+  with_server(() => {
+    set_up(busy_board)
+    _ = send("bob", "WATCH t bug")
+    expect send("ann", "SWAP t 5 6 seen=7") == ["OK card=5 column=review position=0 revision=8"]
+    expect receive("bob")
+      == ["UPDATE revision=8 lines=2", "SHIFT 6 doing 0 bug - f", "SHIFT 5 review 0 bug - e"]
+    expect fresh_picture("newcomer", "WATCH t")[1] == "doing 2: 4 - - d; 6 bug - f"
+  })
+}
+
+test "a viewer is told nothing of a swap's hidden cards" {
+  with_server(() => {
+    set_up(busy_board)
+    _ = send("bob", "WATCH t bug")
+    expect send("ann", "SWAP t 4 7") == ["OK card=4 column=done position=0 revision=8"]
+    expect receive("bob") == []
+    expect send("ann", "SWAP t 2 5") == ["OK card=2 column=doing position=1 revision=9"]
+    expect receive("bob") == ["UPDATE revision=9 lines=1", "SHIFT 5 todo 1 bug - e"]
+  })
+}
+
+test "a swapped card shifts even if it keeps its place in the view" {
+  with_server(() => {
+    set_up(busy_board)
+    _ = send("ann", "WATCH t bug")
+    expect send("ann", "SWAP t 1 2") == [
+      "UPDATE revision=8 lines=1",
+      "SHIFT 1 todo 0 bug - a",
+      "OK card=1 column=todo position=1 revision=8",
+    ]
+  })
+}
+
+test "a swap within a column survives a restart, and can be swapped back" {
+  with_server(() => {
+    set_up(busy_board)
+    expect send("ann", "SWAP t 1 3") == ["OK card=1 column=todo position=2 revision=8"]
+    power_loss()
+    start([])
+    expect fresh_picture("newcomer", "WATCH t")[0] == "todo -: 3 bug - c; 2 - - b; 1 bug - a"
+    expect send("bob", "SWAP t 1 3") == ["OK card=1 column=todo position=0 revision=9"]
+  })
+}
+
+test "a refused swap changes nothing, and shows nothing" {
+  with_server(() => {
+    set_up(busy_board)
+    view = send("bob", "WATCH t")
+    for (request, reason) in [
+      ("SWAP t 1", "bad"),
+      ("SWAP t 1 1", "bad"),
+      ("SWAP nope 9 9", "bad"),
+      ("SWAP t 1 2 after=3", "bad"),
+      ("SWAP nope 1 2", "no_board"),
+      ("SWAP t 1 9", "no_card"),
+      ("SWAP t 9 1 seen=0", "no_card"),
+      ("SWAP t 1 2 seen=1", "stale card=1 column=todo position=0 revision=7"),
+    ] {
+      expect send("ann", request) == ["ERR {reason}"]
+    }
+
+    expect receive("bob") == []
+    expect send("newcomer", "WATCH t") == view and view.last() == "OK revision=7"
+  })
+}
+
+test "when two swaps and a drag all want one card, the first wins and the others are stale" {
+  with_server(() => {
+    set_up(busy_board)
+    replies = race(["SWAP t 4 6 seen=7", "SWAP t 6 5 seen=7", "MOVE t 6 done seen=7"])
+    expect replies.count(reply => reply.starts_with("ERR stale")) == 2
+    winner = replies.find_where(reply => reply.starts_with("OK")) else panic("nobody won")
+    in_review = ["4 - - d", "5 bug - e", ""][winner]
+    expect fresh_picture("newcomer", "WATCH t")[2] == "review 1: {in_review}"
+  })
+}
+
+test "a swap between full columns never frees a place for someone else's drag" {
+  with_server(() => {
+    set_up(busy_board)
+    replies = race(["SWAP t 5 6", "MOVE t 1 doing", "MOVE t 2 review"])
+    expect replies[0] == "OK card=5 column=review position=0 revision=8"
+    expect replies[1..].all(reply => reply.starts_with("ERR full"))
+  })
+}
+
+test "one swap doesn't finish a card at the same time as another reopens its blocker" {
+  with_server(() => {
+    set_up(busy_board + ["ADD t done - h", "BLOCK t 1 7"])
+    outcomes = race(["SWAP t 1 8", "SWAP t 2 7"]).map(reply => Text(reply.cut_text(" card=").0))
+    expect outcomes == ["OK", "ERR needed"] or outcomes == ["ERR blocked", "OK"]
+  })
+}
+
 // ## Failures
 
 test "a move that can't be saved is told where its card is, and is shown to nobody" {
@@ -567,7 +664,7 @@ test "a move that can't be saved is told where its card is, and is shown to nobo
   })
 }
 
-test "a request that can't be saved gets no position unless it's a move of a real card" {
+test "a request that can't be saved gets no position unless it would move a real card" {
   request = each("ADD t todo - Plan", "REMOVE t 1", "MOVE t 9 done", "MOVE nowhere 1 done")
   with_server(() => {
     set_up(bug_board)
@@ -634,6 +731,43 @@ test "whatever fails, a column's cards all go or none does, and a merge that was
     } else {
       expect picture == ["todo -: 1 bug - a; 2 - - b; 3 bug - c; 4 - - d", "done -: 5 - - e"]
       expect not reply.has("ERR unsaved")
+    }
+  })
+}
+
+test "a swap that can't be saved is told where its card is, if both cards exist" {
+  with_server(() => {
+    set_up(busy_board)
+    _ = send("bob", "WATCH t")
+    set_disk_fault(:full)
+    expect send("ann", "SWAP t 5 6") == ["ERR unsaved card=5 column=doing position=1 revision=7"]
+    expect receive("bob") == []
+
+    // After a disk error, changes are refused before their cards are looked for.
+    set_disk_fault(:error)
+    expect send("ann", "SWAP t 5 6") == ["ERR unsure"]
+    for rest in ["t 1 9", "t 9 1", "nope 1 2"] {
+      expect send("ann", "SWAP {rest}") == ["ERR unsaved"]
+    }
+
+    expect send("ann", "SWAP t 1 1") == ["ERR bad"]
+  })
+}
+
+test "whatever fails, nobody sees half of a swap, and one that was confirmed or shown is kept" {
+  with_server(() => {
+    set_up(busy_board)
+    before = fresh_picture("bob", "WATCH t")
+    (reply, pushed) = simulate(() => (send("ann", "SWAP t 5 6"), receive("bob")))
+
+    shifts = pushed.filter(line => line.starts_with("SHIFT"))
+    picture = fresh_picture("newcomer", "WATCH t")
+    if picture == before {
+      expect shifts == [] and not reply.any(line => line.starts_with("OK"))
+    } else {
+      expect picture == [before[0], "doing 2: 4 - - d; 6 bug - f", "review 1: 5 bug - e", before[3]]
+      expect shifts == [] or shifts == ["SHIFT 6 doing 1 bug - f", "SHIFT 5 review 0 bug - e"]
+      expect not reply.any(line => line.starts_with("ERR unsaved"))
     }
   })
 }
