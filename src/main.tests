@@ -283,7 +283,7 @@ test "replies and screens agree with a plain model" (seed: Int) {
     var ann = Screen(), bob = Screen()
     expect ann.follow(send("ann", "WATCH t bug")) == ["OK revision=0"]
     expect bob.follow(send("bob", "WATCH t")) == ["OK revision=0"]
-    for _ in 0..75 {
+    for _ in 0..90 {
       (request, reply) = expected.step(edit rng)
       expect ann.follow(send("ann", request)) == [reply]
       expect ann.picture() == expected.picture("bug")
@@ -311,7 +311,7 @@ test "two boards each follow their own model, and come back from a power failure
       expect screens[i].follow(send(board, "WATCH {board}")) == ["OK revision=0"]
     }
 
-    for _ in 0..75 {
+    for _ in 0..90 {
       // The sender may be watching the other board.
       (target, sender) = (rng.below(2), rng.below(2))
       (request, reply) = models[target].step(edit rng)
@@ -326,7 +326,7 @@ test "two boards each follow their own model, and come back from a power failure
       expect fresh_picture("newcomer-{board}", "WATCH {board}") == models[i].picture("")
 
       // Later replies depend on what no view shows, such as when each card was last moved.
-      for _ in 0..15 {
+      for _ in 0..18 {
         (request, reply) = models[i].step(edit rng)
         expect send("returner", request) == [reply]
       }

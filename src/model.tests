@@ -28,7 +28,7 @@ pub fn Model.create(self) -> Text { "CREATE {@board} todo doing:2 done" }
 pub fn Model.step(edit self, edit rng: random.Rng) -> (Text, Text) {
   (id, other) = (@some_card(edit rng), @some_card(edit rng))
   (column, label) = (@some_column(edit rng), labels[rng.below(2)])
-  match if @notes.size < 4 { 0 } else { rng.below(25) } {
+  match if @notes.size < 4 { 0 } else { rng.below(30) } {
     0 | 1 => ("ADD {@board} {column} {label} New", @add(column, label))
     2 => ("REMOVE {@board} {id}", @remove(id))
     3 => ("TITLE {@board} {id} For {other}", @change(id, note => { note.title = "For {other}" }))
@@ -47,6 +47,12 @@ pub fn Model.step(edit self, edit rng: random.Rng) -> (Text, Text) {
       ("LIMIT {@board} {column} {limit_text(limit)}", @set_limit(column, limit))
     }
     11..=15 => @change_columns(edit rng, column)
+    16..=20 => {
+      var request = "SWAP {@board} {id} {other}"
+      recent_or_next = max(@revision + 1 - rng.below(6), 0)
+      seen = sometimes(edit rng, edit request, "seen", recent_or_next)
+      (request, @swap(id, other, seen))
+    }
     else => {
       var request = "MOVE {@board} {id} {column}"
       after = sometimes(edit rng, edit request, "after", other)
@@ -248,6 +254,31 @@ fn Model.spot(self, cards: [Int], after: Int?, before: Int?, seen: Int?) -> Int 
 
   if upper is some(i) { return i + 1 }
   lower else (if after is none and before is not none { 0 } else { cards.size })
+}
+
+// Tries it on a copy, and keeps that if every finished card's blockers are finished.
+fn Model.swap(edit self, id: Int, other: Int, seen: Int?) -> Text {
+  if id == other { return "ERR bad" }
+  if not @notes.has(id) or not @notes.has(other) { return "ERR no_card" }
+  if seen is some(revision)
+      and (revision > @revision or [id, other].any(it => @note(it).moved > revision)) {
+    return "ERR stale {@location(id)}"
+  }
+
+  traded = @columns.map(lane => Lane {
+    ..lane,
+    cards: lane.cards.map(it => if it == id { other } else if it == other { id } else { it }),
+  })
+
+  finished = traded[@done()].cards
+  too_early = finished.filter(card => not @note(card).blockers.all(it => finished.has(it)))
+  if too_early.has(id) or too_early.has(other) { return "ERR blocked {@location(id)}" }
+  if not too_early.is_empty() { return "ERR needed {@location(id)}" }
+
+  @columns = traded
+  @revision += 1
+  for card in [id, other] { @notes[card] = Note { ..@note(card), moved: @revision } }
+  "OK {@location(id)}"
 }
 
 // What `Screen.picture` should return for someone who watches this label, or with "" every card.

@@ -59,7 +59,7 @@ test "a viewer who has fallen behind gets only the outcome" {
 test "a viewer who skips any number of changes ends up with the model's view" (seed: Int) {
   var rng = random.new(seed), expected = Model("t"), state = state_after([expected.create()])
   var shown = View.blank(), drawn = Screen(), needs_view = true
-  for _ in 0..125 {
+  for _ in 0..150 {
     (request, reply) = expected.step(edit rng)
     expect send(edit state, request) == reply
     if request.contains("COLUMN") and reply.starts_with("OK") { needs_view = true }
