@@ -1,4 +1,4 @@
-// People who watch board t on real sockets, and drag cards within its column todo.
+// People who watch board t on real sockets, and drag or swap cards within its column todo.
 import net
 import tasks
 import server/listener
@@ -28,8 +28,12 @@ pub fn Attendee.watch(edit self, pause_before_reading: Duration = 0s) {
   ensure(@is_in or reply == "BYE busy", "someone who arrives is let in or turned away: {reply}")
 }
 
-pub fn Attendee.drag(edit self, card: Int) {
-  reply = @ask("MOVE t {card} todo")
+pub fn Attendee.drag(edit self, card: Int) { @move(card, "MOVE t {card} todo") }
+
+pub fn Attendee.swap(edit self, card: Int, other: Int) { @move(card, "SWAP t {card} {other}") }
+
+fn Attendee.move(edit self, card: Int, request: Str) {
+  reply = @ask(request)
   (outcome, place) = reply.cut_text(" card={card} column=todo ")
   ensure(outcome is "OK" | "ERR unsaved", "a drag is confirmed, or told where its card is: {reply}")
   if outcome == "OK" { @confirmed += 1 }

@@ -89,6 +89,7 @@ fn work_with_full_memory(port: net.Port, card: Int) {
   for request in [
     "WATCH t",
     "MOVE t {card} todo",
+    "SWAP t {card} {card_count}",
     "LIMIT t doing {card}",
     "UNLABEL t {card} {"0".repeat(32)}",
     "UNBLOCK t 100 {card}",
