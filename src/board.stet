@@ -407,29 +407,83 @@ fn Board.refusal_to_move(self, card: Card, column: Size, seen: Int?) -> Refusal?
 
 // Gives each of two cards the other's column and position.
 pub fn Board.swap(edit self, id: CardId, other_id: CardId, seen: Int?) {
+  // **Fairness.** A swap is refused only if it doesn't name two cards, is stale, or would break a
+  // rule.
+  claim succeeds == (old self).allows_swap(id, other_id, seen)
+
+  // **Both cards** move, count as moved, and are otherwise unchanged.
+  claim if succeeds {
+    takes_place_of(@cards, old @cards, id, other_id, @revision)
+      and takes_place_of(@cards, old @cards, other_id, id, @revision)
+  }
+
+  // **Other cards** are unchanged, and have as many above them as before.
+  claim @cards.size == old @cards.size and every at, was in old @cards {
+    if was.id != id and was.id != other_id {
+      @cards[at] == was
+        and count_in(@cards[..at], was.column) == count_in((old @cards)[..at], was.column)
+    }
+  }
+
+  // Every column keeps its count.
+  claim every column: Int { count_in(@cards, column) == count_in(old @cards, column) }
+
+  // **Races.** Nobody undoes a move that they haven't seen, if they say what they saw.
+  claim if was_moved_since(old @cards, id, seen) or was_moved_since(old @cards, other_id, seen) {
+    fails
+  }
+
   if id == other_id { fail Refusal.bad }
   (at, other_at) = (@index_of(id), @index_of(other_id))
   (one, other) = (@cards[at].value, @cards[other_at].value)
-  if @refusal_to_swap(one, other, seen) is some(reason) { fail reason }
-
-  @revision += 1
-  @cards[at] = Frozen.of(Card { ..other, column: one.column, placed_at: @revision })
-  @cards[other_at] = Frozen.of(Card { ..one, column: other.column, placed_at: @revision })
-}
-
-fn Board.refusal_to_swap(self, one: Card, other: Card, seen: Int?) -> Refusal? {
   last_move = max(one.placed_at, other.placed_at)
-  if seen is some(revision) and not (last_move <= revision <= @revision) { return :stale }
-  if one.column == other.column { return none }
-  if other.column == @done() { return @refusal_to_finish_in_place_of(one, other) }
-  if one.column == @done() { @refusal_to_finish_in_place_of(other, one) } else { none }
+  if seen is some(revision) and not (last_move <= revision <= @revision) { fail Refusal.stale }
+
+  var traded = @cards
+  traded[at] = Frozen.of(Card { ..other, column: one.column, placed_at: @revision + 1 })
+  traded[other_at] = Frozen.of(Card { ..one, column: other.column, placed_at: @revision + 1 })
+  prove every i, was in @cards {
+    spec now = traded[if i == at { other_at } else if i == other_at { at } else { i }]
+    now.id == was.id
+      and now.blockers == was.blockers
+      and now.column == column_after_swap(was, one, other)
+  }
+
+  // Blockers are judged once both cards have moved, since one of them may block the other.
+  (pair, done) = ([traded[at], traded[other_at]], @done())
+  if pair.any(card => card.column == done and blockers.is_waiting(traded, done, card.value)) {
+    fail Refusal.blocked
+  }
+
+  if pair.any(card => card.column != done and blockers.is_needed(traded, done, card.id)) {
+    fail Refusal.needed
+  }
+
+  prove @may_swap(one, other, seen)
+  @revision += 1
+  @cards = traded
+  proof same_columns_keep_positions(old @cards, @cards)
+  proof same_links_keep_rules(old @cards, @cards)
 }
 
-fn Board.refusal_to_finish_in_place_of(self, card: Card, reopened: Card) -> Refusal? {
-  // That blocker is finished now, but wouldn't be afterward.
-  if card.blockers.has(reopened.id) { return :blocked }
-  if blockers.is_waiting(@cards, @done(), card) { return :blocked }
-  if blockers.is_needed(@cards, @done(), reopened.id) { :needed } else { none }
+// Whether the card `id` was moved at this revision to the column and the position that `other_id`
+// had.
+spec fn takes_place_of(
+  now: [Frozen<Card>],
+  was: [Frozen<Card>],
+  id: CardId,
+  other_id: CardId,
+  revision: Int,
+) -> Bool {
+  now.size == was.size and every card in was {
+    every at, other in was {
+      if card.id == id and other.id == other_id {
+        now[at].value == Card { ..card.value, column: other.column, placed_at: now[at].placed_at }
+          and now[at].placed_at == revision
+          and count_in(now[..at], other.column) == count_in(was[..at], other.column)
+      }
+    }
+  }
 }
 
 // ## Blockers

@@ -1,4 +1,4 @@
-// Lemmas for the proofs that a change of columns keeps a board's rules.
+// Lemmas for the proofs that a swap or a change of columns keeps a board's rules.
 part of board
 
 spec fn count_in(cards: [Frozen<Card>], column: Int) -> Int {
@@ -43,5 +43,20 @@ proof fn same_height(was: [Frozen<Card>], from: Int, now: [Frozen<Card>], to: In
 
   if was.size > 0 {
     same_height(was[..was.size - 1], from, now[..now.size - 1], to)
+  }
+}
+
+// Each place in the list keeps its column, whichever card is now there.
+proof fn same_columns_keep_positions(was: [Frozen<Card>], now: [Frozen<Card>]) {
+  require now.size == was.size
+  require every at, card in was { now[at].column == card.column }
+  claim every column: Int { count_in(now, column) == count_in(was, column) } by {
+    same_height(was, column, now, column)
+  }
+
+  claim every at, card in was {
+    count_in(now[..at], card.column) == count_in(was[..at], card.column)
+  } by {
+    same_height(was[..at], card.column, now[..at], card.column)
   }
 }

@@ -39,6 +39,19 @@ pub fn run(edit state: State, name: Name, command: Command) -> Text {
     }
   }
 
+  // So is the sender of a swap, if it names two cards that exist.
+  claim if command is :swap(id, other, _)
+      and id != other
+      and state.row(name) is some(now)
+      and has_card(now.cards, id)
+      and has_card(now.cards, other) {
+    if succeeds {
+      result == replies.placed(now.locate(id))
+    } else {
+      fails RefusedMove(refusal) and refusal.location == now.locate(id)
+    }
+  }
+
   if command is :create(columns) {
     state.add_board(name, Board(columns))
     return replies.ok(0)
