@@ -442,6 +442,8 @@ pub fn Board.swap(edit self, id: CardId, other_id: CardId, seen: Int?) {
   var traded = @cards
   traded[at] = Frozen.of(Card { ..other, column: one.column, placed_at: @revision + 1 })
   traded[other_at] = Frozen.of(Card { ..one, column: other.column, placed_at: @revision + 1 })
+
+  // Each card is now in the column that `may_swap` supposes.
   prove every i, was in @cards {
     spec now = traded[if i == at { other_at } else if i == other_at { at } else { i }]
     now.id == was.id

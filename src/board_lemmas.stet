@@ -50,13 +50,9 @@ proof fn same_height(was: [Frozen<Card>], from: Int, now: [Frozen<Card>], to: In
 proof fn same_columns_keep_positions(was: [Frozen<Card>], now: [Frozen<Card>]) {
   require now.size == was.size
   require every at, card in was { now[at].column == card.column }
-  claim every column: Int { count_in(now, column) == count_in(was, column) } by {
-    same_height(was, column, now, column)
-  }
+  claim every column: Int { count_in(now, column) == count_in(was, column) }
 
   claim every at, card in was {
     count_in(now[..at], card.column) == count_in(was[..at], card.column)
-  } by {
-    same_height(was[..at], card.column, now[..at], card.column)
   }
 }
