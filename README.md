@@ -66,6 +66,7 @@ A request is a line of UTF-8, with one space between words. Each gets one `OK` o
 | `REMOVECOLUMN board column [into=other]` | Removes a column. With `into`, all its cards go to the bottom of `other`, in their order. |
 | `ADD board column labels title` | Adds a card at the bottom. `labels` is like `bug,ui`, or `-` for none. |
 | `MOVE board card column [after=card] [before=card] [seen=revision]` | Moves a card. |
+| `SWAP board card other [seen=revision]` | Gives each of two cards the other's column and position, in one change. |
 | `REMOVE board card` | Removes a card, which then blocks no others. |
 | `TITLE board card title` | Changes a title. |
 | `LABEL board card label`, `UNLABEL board card label` | Adds or removes a label. |
@@ -76,13 +77,14 @@ A name has up to 32 of `a-z`, `0-9`, `_` and `-`, and doesn't begin with `-`. A 
 bytes. The server holds up to 10,000 boards of 2,000 cards, as far as its memory allows. A card has up to
 8 labels and 32 blockers.
 
-Each change raises its board's *revision* by one. `ADD` and `MOVE` reply with where the card is, and
-so does a `MOVE` that's refused as `stale`, `blocked`, `needed`, `full`, `no_column` or `unsaved`, if
-there's such a card. That position is on the full board, and 0 is the top.
+Each change raises its board's *revision* by one. `ADD`, `MOVE` and `SWAP` reply with where the card
+is. So does a `MOVE` that's refused as `stale`, `blocked`, `needed`, `full`, `no_column` or `unsaved`, if
+there's such a card, and a `SWAP` that's refused as anything but `bad`, if both cards exist. That
+position is on the full board, and 0 is the top.
 
 | `ERR` | Why |
 |-|-|
-| `stale` | The card was moved after the revision in `seen`, the column was added or renamed after it, or the board hasn't reached it. |
+| `stale` | The card, or either card of a swap, was moved after the revision in `seen`, a move's column was added or renamed after it, or the board hasn't reached it. |
 | `blocked` | A finished card would have an unfinished blocker. |
 | `needed` | The card can't be reopened, because it blocks a finished card. |
 | `full` | The column would be over its limit. Cards that your view hides count too. |
@@ -91,7 +93,7 @@ there's such a card. That position is on the full board, and 0 is the top.
 | `not_empty` | The column has cards, and there's no `into`. |
 | `no_board`, `no_column`, `no_card`, `exists` | The request names something that's missing, or its new name for a board or a column is taken. |
 | `quota` | It would go over one of the counts above, or leave a board with one column. |
-| `bad`, `unknown` | The arguments are malformed, as when `MOVECOLUMN` or `REMOVECOLUMN` names one column twice, or it isn't a request. `unknown` closes the connection. |
+| `bad`, `unknown` | The arguments are malformed, as when `MOVECOLUMN` or `REMOVECOLUMN` names one column twice or `SWAP` names one card twice, or it isn't a request. `unknown` closes the connection. |
 | `unsaved`, `unsure` | Saving failed, as when the disk or the memory is full. After `unsure`, or no reply at all, look at the board before you try again. |
 
 Before it hangs up, the server may send `BYE` and `busy` (it has no room for this client), `stopping`,
@@ -114,6 +116,18 @@ columns moves a card.
 
 A move is refused only if it's stale, or if it changes the card's column and is `blocked`, `needed` or
 `full`.
+
+## Trading places
+When two columns are both full, `SWAP` can send one card on and take another back. It also works within
+a column. Every column keeps its count, so a swap is never `full`. Its reply is about `card`.
+
+Both cards count as moved, as neighbors and for `stale`. With `seen`, a swap is `stale` if either card
+was moved or added since. It names no column, so renaming one doesn't make it stale. A viewer gets one
+`UPDATE`, with a `SHIFT` for each of the two that's in their view.
+
+Blockers still apply, and are judged as if both cards had moved. A swap is `blocked` if the card that it
+finishes would have an unfinished blocker, even the one that it trades with. Otherwise it's `needed` if
+the card that it reopens blocks a finished one.
 
 ## Following a view
 `VIEW revision=R lines=N` starts an empty screen, and `UPDATE revision=R lines=N` changes it. N of
@@ -154,6 +168,14 @@ For each change to a board:
 - A move that sends `seen` never undoes a later move of its card, and never puts it in a column that was
   added or renamed later. No other change gives a column a name, or makes its name seem older.
 
+For each swap:
+- Both cards move or neither does. Each gets the column and the position that the other had on the full
+  board, counts as moved at that revision, and keeps its title, labels and blockers.
+- Every other card is unchanged, and keeps its column and position. Every column keeps its count.
+- It's accepted exactly if it names two different cards of the board, isn't stale, and leaves no finished
+  card with an unfinished blocker. So no limit stops it, and nor does a column's new name.
+- One that sends `seen` never undoes a later move of either card.
+
 For each change of columns:
 - A new column is empty, and a new or moved one is just before `other`. A renamed one keeps its place,
   limit and cards. The other columns keep their names, limits and order, and the last one stays last.
@@ -170,7 +192,7 @@ For each request other than `WATCH`, once it has been parsed and until it's save
 - It leaves the other boards alone, and no card leaves its board except the one that `REMOVE` names.
 - A new board's revision is 0, each change adds exactly one, and its `OK` line ends with that revision.
 - The reply to a `MOVE` gives the card's number, its true column and position, and the revision, even
-  if the board refuses it.
+  if the board refuses it. So does the reply to a `SWAP` of two different cards that exist.
 
 For a viewer:
 - A view is the full board with the other cards removed. From any earlier view, following the update
@@ -191,16 +213,19 @@ run out.
 - Which characters a title may have.
 - The rest of the text of replies and updates, such as a card's labels and the `VIEW`, `UPDATE` and
   `LEAVE` lines, and that those lines are all sent, in order.
-- That a reply to `ADD`, or to a move that's `unsaved`, looks up the right card.
+- That a reply to `ADD`, or to a move or a swap that's `unsaved`, looks up the right card, and that
+  such a swap gets a position only if both cards exist.
 - That each viewer is sent the updates for their own board and label, when they're due.
 - Which reason a refusal gives, whether an update says `ENTER`, `SHIFT` or `EDIT`, the text of its
   `COLUMN` lines, and which columns an `UPDATE` lists.
 - That an update leaves out the cards that haven't changed, so changes to hidden cards send nothing.
 - That requests which arrive together are carried out one at a time.
 - That a change which was confirmed or shown survives a crash, a power loss or a failing disk.
-- That cards and columns can still be moved and removed when boards have filled the memory.
+- That a swap is saved whole and sent in one `UPDATE`, so nobody sees half of it, even after a crash.
+- That cards can still be swapped, and cards and columns moved and removed, when boards have filled the
+  memory.
 - That when memory is short, everyone in a meeting keeps their connection and their view, and each
-  drag or change of columns gets `OK` or `ERR unsaved`.
+  drag, swap or change of columns gets `OK` or `ERR unsaved`.
 - The longest line, the time limits for a line, a silent client and a stuck viewer, and each `BYE`.
 
 The tests compare the server with a plain model, on one board and on two, and run it with racing clients
