@@ -149,14 +149,17 @@ After a column is added, renamed, moved or removed, you get a `VIEW` in place of
 `WATCH` would send, without the `OK`.
 
 ## What's proved
+The proofs cover what the server decides. Reading a request, saving its change and sending the answer are
+only tested, so a change that's "accepted" below can still get `unsaved` or `unsure`.
+
 For every board, whatever has been done to it:
 - Every card is in exactly one column, no column is over its limit, and no card is finished while a
   card that blocks it is unfinished.
 - Each blocker is a card on that board, and no cards block each other in a circle.
 
 For each change to a board:
-- Adding a card puts it last, with a number that was never used. Removing one takes out only that
-  card, and takes it off the others' blockers. The others keep their order.
+- Adding a card puts it last, with a number that its board has never used. Removing one takes out only
+  that card, and takes it off the others' blockers. The others keep their order.
 - Changing a title, a label, a blocker or a limit changes just that, and moves no card.
 - A move puts its card in the column that was asked for. It keeps that card's title, labels and
   blockers, and it loses, changes and reorders no other card.
@@ -166,7 +169,7 @@ For each change to a board:
 - A card that's dropped at the top or the bottom of a column lands there if its neighbor has been moved
   since `seen`.
 - A move that sends `seen` never undoes a later move of its card, and never puts it in a column that was
-  added or renamed later. No other change gives a column a name, or makes its name seem older.
+  added or renamed later.
 
 For each swap:
 - Both cards move or neither does. Each gets the column and the position that the other had on the full
@@ -184,7 +187,7 @@ For each change of columns:
 - Those cards all go to the bottom of `other`, in their order, with their titles, labels and blockers,
   and they all count as moved. After a refusal, none has gone.
 
-For each request other than `WATCH`, once it has been parsed and until it's saved:
+For each request other than `WATCH`:
 - It's accepted if it names things that exist, isn't stale, makes no cycle, and breaks no limit,
   blocker or quota. `CREATE` needs a new name and 2 to 32 different columns. A column's new name has to
   be free. One that's moved or removed can't be the last or be its own `other`, and one that's removed
@@ -197,9 +200,8 @@ For each request other than `WATCH`, once it has been parsed and until it's save
 For a viewer:
 - A view is the full board with the other cards removed. From any earlier view, following the update
   gives exactly the current view's cards, in order, and it carries no card that the view hides.
-- Each of the four changes of columns adds one to a count on its board, and nothing else does. An
-  update starts from an empty screen, with every column in order, exactly if the viewer has no earlier
-  view or has one with a different count.
+- An update starts from an empty screen, with every column in order, exactly if there's no earlier view,
+  or a column has been added, renamed, moved or removed since that view.
 - An `ENTER`, `SHIFT` or `EDIT` line gives the number, column, position, blockers and title that the
   update has for its card.
 
@@ -215,7 +217,8 @@ run out.
   `LEAVE` lines, and that those lines are all sent, in order.
 - That a reply to `ADD`, or to a move or a swap that's `unsaved`, looks up the right card, and that
   such a swap gets a position only if both cards exist.
-- That each viewer is sent the updates for their own board and label, when they're due.
+- That each viewer is sent the updates for their own board and label, when they're due, and that each
+  update starts from the view that they were last sent.
 - Which reason a refusal gives, whether an update says `ENTER`, `SHIFT` or `EDIT`, the text of its
   `COLUMN` lines, and which columns an `UPDATE` lists.
 - That an update leaves out the cards that haven't changed, so changes to hidden cards send nothing.
