@@ -2,7 +2,7 @@
 import net
 import tasks
 import server/listener
-import ./harness { add_largest_card, converse, count, ensure }
+import ./harness { add_board, ensure }
 
 pub const crowd_size = 55
 pub const least_memory = "32M"  // README.md gives this.
@@ -96,10 +96,7 @@ fn number(word: Str) -> Int {
 
 // ## Meetings
 
-pub fn add_largest_board(port: net.Port) {
-  requests = ["CREATE t todo doing done"] + List.filled(2_000, add_largest_card("t"))
-  ensure(count(converse(port, requests), "OK") == requests.size, "the board fits")
-}
+pub fn add_largest_board(port: net.Port) { add_board(port, "t", 2_000) }
 
 fn newcomer(port: net.Port) -> Attendee {
   var person = Attendee(port)

@@ -1,6 +1,7 @@
 // What the scripts share. Each starts in an empty folder, with the built program's path in PROGRAM
 // and a free port in PORT.
 import exec
+import io
 import net
 import tasks
 import server/listener
@@ -21,6 +22,15 @@ pub fn start_server(port: net.Port, max_files: Int = 256, memory: Str = "1G") ->
     else panic("the server didn't start")
   if Exec.stream(server, :output)?.next() is none { panic("the server didn't start") }
   server
+}
+
+pub fn start_empty_server(port: net.Port, memory: Str) -> exec.Child {
+  if io.exists("data") { io.remove_tree("data") }
+  start_server(port, max_files: 1_024, memory: memory)
+}
+
+pub fn stop_server(server: exec.Child) {
+  ensure(exec.stop(server, :term, 10s) is :exited(0), "the server stops cleanly")
 }
 
 // Sends the requests one at a time on a new connection, and returns every line that comes back.
@@ -50,6 +60,12 @@ pub fn ensure(holds: Bool, rule: Str) {
 pub fn add_largest_card(board: Str) -> Text {
   labels = List.filled_by(8, i => "{i}".repeat(32)).join(",")
   "ADD {board} todo {labels} {"x".repeat(256)}"
+}
+
+// Its cards are the largest that there can be, and are all in todo.
+pub fn add_board(port: net.Port, board: Str, card_count: Size) {
+  requests = ["CREATE {board} todo doing done"] + List.filled(card_count, add_largest_card(board))
+  ensure(count(converse(port, requests), "OK") == requests.size, "the board fits")
 }
 
 // Other teams add small boards, until there's no memory for more.
