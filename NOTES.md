@@ -1,9 +1,7 @@
 # Notes
 
 ## Open questions
-- Should a swap be refused because of blockers? Its ticket allows "any two cards" and lists no such
-  refusal, but rule 3 and SPEC.md forbid finishing a card before its blockers. The rule is kept, so a
-  swap that would break it gets `blocked` or `needed`, as a move does.
+None.
 
 ## Rules that always hold
 1. Every card is in exactly one column. Dragging one never loses, copies or reorders another, and nor
@@ -28,6 +26,8 @@
 16. After a swap, every other card has the same column and position on the full board.
 17. A refused swap changes nothing. Unless it's `bad`, it tells me where my card really is, if both
     cards exist.
+18. However long we drag cards, the data folder stays within a bound that depends only on the size of
+    our boards.
 
 ## Other rules that a user would notice
 - When two people drag the same card, the first to arrive wins, if the moves say which revision their
@@ -67,6 +67,8 @@
 - Changes wait their turn if there isn't memory to save them together. One that runs out of memory even
   so gets `ERR unsaved`, as it may while many people are slowly reading a large board, after a `WATCH`
   or a change of columns.
+- While the data folder is being shrunk, changes wait. If that fails, they're still saved if they can be,
+  and it's tried again a few megabytes later.
 - A connection's first `WATCH` gets `BYE busy` if three quarters of the memory limit is in use.
 - A line may have 4,096 bytes. An empty one isn't a request, so it closes the connection.
 - A line that's still unfinished after 30 seconds gets `BYE idle`, and isn't run. For a viewer, each

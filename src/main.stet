@@ -7,6 +7,7 @@ import system
 import tasks
 import server/listener
 import server/saved_state
+import ./disk
 import ./state { database }
 import ./talk
 
@@ -34,6 +35,8 @@ fn main() {
   options = cli.read<Options>("cardboard")
   folder: Path = options.data?.path() else "data"
   with saved_state.Store = database.open_in(folder, saved_state.Options {}) {
-    database.upkeep().run(() => run_listener(options.listen))
+    with disk.Folder = disk.DataFolder(folder) {
+      database.upkeep().run(() => run_listener(options.listen))
+    }
   }
 }

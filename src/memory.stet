@@ -23,8 +23,9 @@ pub fn is_short() -> Bool { in_use() > limit() / 2 }
 pub fn save_size(card_count: Size) -> Size { (card_count + 1) * save_size_per_card }
 
 // What the saves in progress may hold between them. It's the gap between the 70% that data may
-// come near, and three quarters.
-pub fn room_for_saves() -> Size { Size(limit() / 20) }
+// come near, and three quarters. However much memory there is, only so many may be on their way to
+// the disk, or a crowd's saves would outgrow the data folder before it was next measured.
+pub fn room_for_saves() -> Size { Size(min(limit() / 20, 64 << 20)) }
 
 // Runs work that changes nothing, and tries again later if memory runs out. The work has a heap of
 // its own, since a connection's keeps about 100 KB for good once it has handled 2,000 cards. So
@@ -38,6 +39,9 @@ pub fn run_when_it_fits<R: Copy + Owned, E: Copy>(work: concurrent fn() -> R fai
     }
   }
 }
+
+// What boards and views hold.
+pub fn long_lived() -> Int { runtime.read(:memory_long_lived) else 0 }
 
 fn in_use() -> Int { runtime.read(:memory) else 0 }
 

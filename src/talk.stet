@@ -6,6 +6,7 @@ import server/listener
 import server/rules
 import server/slots
 import ./commands
+import ./disk
 import ./memory
 import ./protocol { Command }
 import ./refusal { Refusal }
@@ -78,6 +79,7 @@ fn respond(edit connection: listener.Connection, edit watching: Viewer?, line: [
 fn save_in_turn(board: Name, command: Command) -> Text {
   size = memory.save_size(database.state().card_count(board))
   slots.run_when_free_by_size("saves", size, memory.room_for_saves(), forever, () => {
+    disk.make_room(size)
     save_isolated(board, command)
   }) else commands.refuse_unsaved(database.state(), board, command)
 }
