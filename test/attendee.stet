@@ -1,11 +1,13 @@
 // People who watch board t on real sockets, and drag or swap cards within its column todo.
 import net
+import sockets { Sockets }
 import tasks
 import server/listener
 import ./harness { add_board, ensure }
 
 pub const crowd_size = 55
-pub const least_memory = "32M"  // README.md gives this.
+pub const least_memory = "32M"   // README.md gives this.
+pub const slowest_pause = 548ms  // With the largest cards, that's reading at 100 KB a second.
 
 pub type Attendee {
   socket: net.Conn,
@@ -13,17 +15,29 @@ pub type Attendee {
   screen: List<Int> = [],  // The cards' numbers, from the top.
   revision: Int = 0,       // The one that the screen shows.
   pub readonly is_in: Bool = false,
-  confirmed: Int = 0,  // How many of their changes got OK.
+  confirmed: Int = 0,        // How many of their changes got OK.
+  pub pause: Duration = 0s,  // How long they rest after every 100 lines of an update.
 }
 
-fn Attendee.new(port: net.Port) -> Attendee {
-  socket = net.connect("127.0.0.1", port)
+pub fn Attendee.new(port: net.Port) -> Attendee { Attendee.on(net.connect("127.0.0.1", port)) }
+
+// Their system takes only 4 KB that they haven't read.
+pub fn Attendee.with_small_buffer(port: net.Port) -> Attendee {
+  :ok(socket) = Sockets.open(:ipv4) else panic("there's no socket")
+  ensure(Sockets.set_option(socket, :receive_buffer, :number(4_096)) is :done, "the size is set")
+  ensure(Sockets.connect(socket, "127.0.0.1", port) is :connected, "the server is listening")
+  Attendee.on(socket)
+}
+
+fn Attendee.on(take socket: net.Conn) -> Attendee {
   connection = listener.wrap_outgoing(socket.id(), 60s)
   Attendee { socket, connection }
 }
 
 pub fn Attendee.watch(edit self, pause_before_reading: Duration = 0s) {
-  reply = @ask("WATCH t", pause_before_reading)
+  @send("WATCH t")
+  _ = tasks.sleep(pause_before_reading)
+  reply = @read_reply()
   @is_in = reply.starts_with("OK ")
   ensure(@is_in or reply == "BYE busy", "someone who arrives is let in or turned away: {reply}")
 }
@@ -51,17 +65,28 @@ pub fn Attendee.change_columns(edit self, request: Str) {
 }
 
 // A view is brought up to date before each reply.
-fn Attendee.catch_up(edit self) {
+pub fn Attendee.catch_up(edit self) {
   ensure(@ask("WATCH nowhere") == "ERR no_board", "everyone keeps their connection")
 }
 
 fn Attendee.position_of(self, card: Int) -> Size { @screen.find(card) else panic("no such card") }
 
-// Returns the reply, and follows the updates that come before it.
-fn Attendee.ask(edit self, request: Str, pause: Duration = 0s) -> Text {
+pub fn Attendee.ask(edit self, request: Str) -> Text {
+  @send(request)
+  @read_reply()
+}
+
+// If the connection has ended, `read_reply` says so.
+pub fn Attendee.send(edit self, request: Str) {
   {
     @connection.send("{request}\n")
-    _ = tasks.sleep(pause)
+    @connection.flush()
+  } catch _ {}
+}
+
+// Follows the updates that come before the reply.
+pub fn Attendee.read_reply(edit self) -> Text {
+  {
     loop {
       line = @read_line()
       ["VIEW" | "UPDATE", revision, size] = line.split(' ').list() else return line
@@ -76,7 +101,8 @@ fn Attendee.ask(edit self, request: Str, pause: Duration = 0s) -> Text {
 
 fn Attendee.follow(edit self, line_count: Int) {
   var placed = List<(Int, Int)>()
-  for _ in 0..line_count {
+  for number_read in 1..=line_count {
+    if number_read % 100 == 0 { _ = tasks.sleep(@pause) }
     line = @read_line()
     [kind, card, _, position, ..] = line.split(' ').list() else continue
     if kind != "ENTER" { _ = @screen.remove(@position_of(number(card))) }
@@ -103,6 +129,24 @@ fn newcomer(port: net.Port) -> Attendee {
   person.watch()
   ensure(person.is_in, "there's room between meetings")
   person
+}
+
+shared port Busy = Countdown { finish, is_anyone }
+type Countdown { left: Int }
+
+fn Countdown.finish(edit self) { @left -= 1 }
+
+fn Countdown.is_anyone(self) -> Bool { @left > 0 }
+
+// Everyone acts at once, and then keeps reading until the others are done.
+pub fn together(edit people: List<Attendee>, act: concurrent fn(Int, edit Attendee)) {
+  with Busy = Countdown { left: people.size } {
+    tasks.each(edit people, (i, person) => {
+      act(i, edit person)
+      Busy.finish()
+      while person.is_in and Busy.is_anyone() and tasks.sleep(200ms) is :woke { person.catch_up() }
+    })
+  }
 }
 
 // Returns how many changes were confirmed.

@@ -1,0 +1,41 @@
+// Clients ask for view after view and read none, on a built server whose memory is full.
+import settings
+import tasks
+import ./attendee { Attendee, least_memory }
+import ./harness { add_board, ensure, fill_memory, start_empty_server, stop_server }
+import ./slow_viewers { add_boards_t_and_o }
+
+fn watch_o(take person: Attendee) -> Attendee {
+  ensure(person.ask("WATCH o").starts_with("OK "), "everyone is let in")
+  person
+}
+
+fn ensure_answered(reply: Str) {
+  ensure(
+    reply.starts_with("OK card=") or reply.starts_with("ERR unsaved card="),
+    "someone who keeps reading is told where their card is: {reply}",
+  )
+}
+
+fn main() {
+  port = settings.port("PORT") else panic("PORT isn't set")
+  server = start_empty_server(port, least_memory)
+  add_boards_t_and_o(port)
+  add_board(port, "u", 150)
+  fill_memory(port)
+
+  var team = List.filled_by(3, _ => watch_o(Attendee(port))), mover = Attendee(port)
+  var deaf = List.filled_by(56, _ => watch_o(Attendee.with_small_buffer(port)))
+  for i, edit client in deaf {
+    board = if i < 6 { "t" } else { "u" }
+    client.send(List.filled(100, "WATCH {board}").join("\n"))
+    _ = tasks.sleep(150ms)
+    ensure_answered(mover.ask("MOVE {board} {i + 1} todo"))
+    ensure_answered(team[i % 3].ask("MOVE o 1 todo"))
+  }
+
+  mover.catch_up()
+  for edit person in team { person.catch_up() }
+  deaf.clear()
+  stop_server(server)
+}

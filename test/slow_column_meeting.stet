@@ -1,0 +1,36 @@
+// Moves a column in a meeting of people who read about 1 MB a second, with no other boards.
+import net
+import settings
+import ./attendee { add_largest_board, crowd_size, hold_meeting, least_memory, together }
+import ./harness { ensure, start_empty_server, stop_server }
+
+fn move_a_column_while_everyone_drags(port: net.Port) {
+  confirmed = hold_meeting(port, crowd_size, people => {
+    for edit person in people {
+      person.watch()
+      person.pause = 50ms
+    }
+
+    together(edit people, (i, person) => {
+      for other in ["todo", "done"] {
+        if i == 0 {
+          person.change_columns("MOVECOLUMN t doing before={other}")
+        } else {
+          person.drag(i)
+        }
+      }
+    })
+  })
+
+  ensure(confirmed == 2 * crowd_size, "every change is confirmed: {confirmed} were")
+}
+
+fn main() {
+  port = settings.port("PORT") else panic("PORT isn't set")
+  for memory in [least_memory, "64M"] {
+    server = start_empty_server(port, memory)
+    add_largest_board(port)
+    move_a_column_while_everyone_drags(port)
+    stop_server(server)
+  }
+}
