@@ -390,6 +390,38 @@ test "a viewer is dropped once an update has been stuck unread for a minute, and
   })
 }
 
+// Board t's view is then more than the network holds.
+fn set_up_long_board() {
+  set_up(["CREATE t todo doing done"])
+  adds = List.filled(400, "ADD t todo bug {"x".repeat(250)}")
+  expect send("owner", adds.join("\n")).count(reply => reply.starts_with("OK")) == 400
+}
+
+test "a view that's read slowly is the board as it was, whatever happens to its cards meanwhile" {
+  changes = each(
+    "MOVE t 399 doing\nSWAP t 400 1",
+    "TITLE t 400 New\nLABEL t 399 ui\nUNLABEL t 398 bug\nBLOCK t 397 1\nREMOVE t 396",
+    "MOVECOLUMN t doing before=todo\nTITLE t 400 New",
+    "REMOVECOLUMN t todo into=done\nRENAMECOLUMN t doing todo",
+  )
+  with_server(() => {
+    set_up_long_board()
+    _ = send("slow", "WATCH t bug")
+    set_up(["MOVECOLUMN t todo before=doing"])
+    view = send("newcomer", "WATCH t bug")
+    for change in changes.lines() { set_up([change]) }
+
+    // The changes come together, since the viewer was still being sent the view.
+    lines = receive("slow")
+    expect lines[..404] == view[..404]
+    expect lines[404..].count(line => line.contains(" revision=")) == 1
+
+    var drawn = Screen()
+    expect drawn.follow(lines) == []
+    expect drawn.picture() == fresh_picture("latecomer", "WATCH t bug")
+  })
+}
+
 // ## Columns
 
 test "a team adds a review step, and its viewer gets a fresh view" {

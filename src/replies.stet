@@ -2,7 +2,7 @@
 import ./board { Column, Location }
 import ./card { CardId }
 import ./refusal { Refusal }
-import ./view { Placement }
+import ./view { Placement, Update }
 
 // A move or a swap that was refused, and where its card really is.
 pub data RefusedMove { reason: Refusal, location: Location }
@@ -37,6 +37,13 @@ spec fn tells_where(reply: Str, outcome: Str, at: Location) -> Bool {
 
 // ## The lines of an update
 
+// `columns` are those of the view that the update leads to.
+pub fn update_line(update: Update, at: Size, columns: [Column]) -> Text {
+  if update.columns.get(at) is some(changed) { return column(changed) }
+  if update.left.get(at - update.columns.size) is some(id) { return leave(id) }
+  placement(update.placed[at - update.columns.size - update.left.size], columns)
+}
+
 pub fn column(column: Column) -> Text {
   if column.limit is some(limit) {
     "COLUMN {column.name} {limit}"
@@ -52,7 +59,7 @@ pub fn placement(placement: Placement, columns: [Column]) -> Text {
   spec shown = placement.card
   spec kind = placement.motion.name.upper_ascii()
   claim result.starts_with(
-    "{kind} {Int(shown.id)} {columns[shown.column].name} {placement.position} "
+    "{kind} {Int(shown.id)} {columns[placement.column].name} {placement.position} "
   )
   claim result.ends_with(
     if shown.blockers.is_empty() {
@@ -62,8 +69,8 @@ pub fn placement(placement: Placement, columns: [Column]) -> Text {
     }
   )
 
-  Placement { motion, card, position } = placement
-  where_it_is = "{Int(card.id)} {columns[card.column].name} {position}"
+  Placement { card, position, column, motion } = placement
+  where_it_is = "{Int(card.id)} {columns[column].name} {position}"
   labels = listing(card.labels.map(label => Text(label)))
   blockers = listing(card.blockers.map(id => "{Int(id)}"))
   "{motion.name.upper_ascii()} {where_it_is} {labels} {blockers} {card.title}"

@@ -32,7 +32,7 @@ pub fn handle_connection(edit connection: listener.Connection) {
     reply = respond(edit connection, edit watching, line) catch e {
       match e {
         // The client may be speaking another protocol, so its later lines mustn't run as commands.
-        Refusal(:unknown) => return connection.send("ERR unknown\n")
+        Refusal(:unknown) => return send(edit connection, edit watching, "ERR unknown\n")
         Refusal(reason) => replies.refused(reason)
         replies.RefusedMove(move) => replies.refused_move(move)
         listener.EndReason(reason) => fail reason
@@ -41,8 +41,17 @@ pub fn handle_connection(edit connection: listener.Connection) {
 
     // The view goes first, so that it's never older than the reply.
     if edit watching is some(current) { current.catch_up(edit connection) }
-    connection.send("{reply}\n")
+    send(edit connection, edit watching, "{reply}\n")
   }
+}
+
+// Nothing is held back, so a client that doesn't read has no backlog in the server's memory, and a
+// reply doesn't wait for the next request's save.
+fn send(edit connection: listener.Connection, edit watching: Viewer?, text: Str) {
+  if edit watching is some(current) { return current.send(edit connection, text) }
+
+  connection.send(text)
+  connection.flush()
 }
 
 fn read_request(edit connection: listener.Connection, edit watching: Viewer?) -> List<u8> {
@@ -56,16 +65,13 @@ fn respond(edit connection: listener.Connection, edit watching: Viewer?, line: [
   match protocol.parse(line) {
     :watch(board, label) => {
       if watching is none and not memory.has_room_for_viewer() { fail listener.EndReason.full }
-      started = viewer.start(edit connection, board, label)
+      revision = viewer.start(edit connection, edit watching, board, label)
 
       // A viewer may only listen. TCP keepalive drops a dead one.
       connection.idle_timeout = forever
-      reply = replies.ok(started.revision())
-      watching = started
-      reply
+      replies.ok(revision)
     }
     :change(board, command) => {
-      connection.flush()  // Earlier replies shouldn't wait for the disk.
       if edit watching is some(current) {
         return current.sit_out(() => save_in_turn(board, command))
       }

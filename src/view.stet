@@ -65,14 +65,52 @@ pub data Update {
   placed: List<Placement>,
 }
 
-pub data Placement { motion: Motion, card: Frozen<Card>, position: Size }
+// `card` is only for its number, title, labels and blockers, so any version's copy that has the
+// same ones will do. The numbers are small because a slow viewer holds one of these for each card.
+pub data Placement { card: Frozen<Card>, position: u16, column: u8, motion: Motion }
 
 pub type Motion =
   | enter  // It wasn't in the view.
   | shift  // Someone moved it.
   | edit   // Its title, labels or blockers changed.
 
+pub fn Update.empty() -> Update { Update { columns: [], left: [], placed: [] } }
+
 pub fn Update.size(self) -> Int { @columns.size + @left.size + @placed.size }
+
+// The same update, but made of `newer`'s copies of the cards, even those that have moved since.
+pub fn Update.sharing_cards_with(self, newer: View) -> Update {
+  claim result == Update { ..self, placed: result.placed }
+  claim result.placed.size == @placed.size and every at, was in @placed {
+    spec now = result.placed[at]
+    now == Placement { ..was, card: now.card }
+      and now.card.value
+        == Card { ..was.card.value, column: now.card.column, placed_at: now.card.placed_at }
+  }
+
+  // **No old copies.** It keeps none that a newer one could stand in for.
+  claim every placement in result.placed {
+    every card in newer.cards {
+      if card.value
+          == Card { ..placement.card.value, column: card.column, placed_at: card.placed_at } {
+        placement.card == card
+      }
+    }
+  }
+
+  newer_at = indexes_by_id(newer.cards)
+  placed = @placed.map(placement => {
+    at = newer_at.get(placement.card.id) else return placement
+    (was, now) = (placement.card, newer.cards[at])
+    if now.title != was.title or now.labels != was.labels or now.blockers != was.blockers {
+      return placement
+    }
+
+    Placement { ..placement, card: now }
+  })
+
+  Update { ..self, placed }
+}
 
 // An update can't rename, move or remove a column, so a viewer starts afresh when the columns
 // change.
@@ -209,7 +247,8 @@ fn placements(current: View, still: Set<CardId>, motion_of: fn(Card) -> Motion) 
     }
 
     if not still.has(card.id) {
-      placed.push(Placement { motion: motion_of(card.value), card, position: heights[card.column] })
+      (position, column) = (u16(heights[card.column]), u8(card.column))
+      placed.push(Placement { card, position, column, motion: motion_of(card.value) })
     }
 
     heights[card.column] += 1
@@ -232,7 +271,7 @@ spec fn take_out(cards: [Frozen<Card>], update: Update) -> [Frozen<Card>] {
 spec fn put_in(cards: [Frozen<Card>], column: Int, placed: [Placement]) -> [Frozen<Card>]? {
   last = placed.last() else return cards
   earlier = try put_in(cards, column, placed[..placed.size - 1])
-  if last.card.column != column { return earlier }
+  if last.column != column { return earlier }
   if last.position > earlier.size { return none }
   earlier[..last.position] + [last.card] + earlier[last.position..]
 }

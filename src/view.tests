@@ -56,6 +56,24 @@ test "a viewer who has fallen behind gets only the outcome" {
     == ["leave 3", "shift 1 at 1"]
 }
 
+fn lines_of(update: Update, current: View) -> List<Text> {
+  List.filled_by(update.size(), at => replies.update_line(update, at, current.columns))
+}
+
+test "an update reads the same after sharing its cards with each later version" (seed: Int) {
+  var rng = random.new(seed), expected = Model("t"), state = state_after([expected.create()])
+  for _ in 0..10 {
+    current = state.view("t", none)
+    var update = update_between(View.blank(), current)
+    lines = lines_of(update, current)
+    for _ in 0..15 {
+      _ = send(edit state, expected.step(edit rng).0)
+      update = update.sharing_cards_with(state.view("t", none))
+      expect lines_of(update, current) == lines
+    }
+  }
+}
+
 test "a viewer who skips any number of changes ends up with the model's view" (seed: Int) {
   var rng = random.new(seed), expected = Model("t"), state = state_after([expected.create()])
   var shown = View.blank(), drawn = Screen(), needs_view = true
@@ -70,10 +88,7 @@ test "a viewer who skips any number of changes ends up with the model's view" (s
     expect update.is_fresh == needs_view
     kind = if update.is_fresh { "VIEW" } else { "UPDATE" }
     heading = "{kind} revision={current.revision} lines={update.size()}"
-    lines = update.columns.map(column => replies.column(column))
-      + update.left.map(id => replies.leave(id))
-      + update.placed.map(placement => replies.placement(placement, current.columns))
-    expect drawn.follow([heading] + lines) == []
+    expect drawn.follow([heading] + lines_of(update, current)) == []
     expect drawn.picture() == expected.picture("ui")
     shown = current
     needs_view = false

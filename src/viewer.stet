@@ -1,4 +1,8 @@
 // Keeps one connection's view current. It reads only what's been saved.
+//
+// Each saved version of a board has its own copies of the cards. So a viewer must hold cards only
+// in its own fields, and exchange them for the newest copies while it waits. Otherwise a few slow
+// viewers would fill the memory with a version each.
 import tasks
 import server/listener
 import ./memory
@@ -9,31 +13,39 @@ import ./view { Update, View }
 import ./words { Name }
 
 // A large update is sent in pieces, so that a slow reader doesn't hold all of its text in memory.
-const piece_size = 32 << 10
+const piece_size = 8 << 10
 
-// `shown` is what the client has once it has read all that was sent, or blank if that's of no more
-// use.
-pub type Viewer { board: Name, label: Name?, shown: Frozen<View> }
+pub type Viewer {
+  board: Name,
+  label: Name?,
 
-// Sends the whole view, which replaces any that the client had.
-pub fn start(edit connection: listener.Connection, board: Name, label: Name?) -> Viewer {
-  (current, update) = compare(View.blank(), board, label)
-  send_update(edit connection, current.value, update.value)
-  Viewer { board, label, shown: current }
+  // What the client has once it has read all that's due, or blank if that's of no more use.
+  shown: Frozen<View> = Frozen.of(View.blank()),
+  sending: Frozen<Update> = Frozen.of(Update.empty()),
+  version: Int = 0,  // The revision of the board whose copies of the cards those two share.
 }
 
-pub fn Viewer.revision(self) -> Int { @shown.revision }
+// Sends the whole view, which replaces any that the client had, and returns its revision.
+pub fn start(
+  edit connection: listener.Connection,
+  edit watching: Viewer?,
+  board: Name,
+  label: Name?,
+) -> Int {
+  if database.state().revision(board) is none { fail Refusal.no_board }
+
+  watching = none  // The earlier view mustn't be held while this one is read.
+  var started = Viewer { board, label }
+  revision = started.send_update(edit connection)
+  watching = started
+  revision
+}
+
+fn Viewer.revision(self) -> Int { @shown.revision }
 
 // Sends whatever has changed in the view, if anything has.
 pub fn Viewer.catch_up(edit self, edit connection: listener.Connection) {
-  if database.state().revision(@board) == @revision() { return }
-
-  (current, update) = compare(@shown.value, @board, @label) catch Refusal(_) {
-    panic("a board is never removed")
-  }
-
-  @shown = current
-  if update.size() > 0 { send_update(edit connection, @shown.value, update.value) }
+  if database.state().revision(@board) != @revision() { _ = @send_update(edit connection) }
 }
 
 // Sends updates as the board changes, until the client sends a line.
@@ -56,11 +68,61 @@ pub fn Viewer.read_line(
   }
 }
 
-// Runs `wait`, during which no update is sent. If a queue of viewers each held on to the version of
-// the board that they last saw, there'd be no memory left to save their changes.
-pub fn Viewer.sit_out<R: Any, E>(edit self, wait: fn() -> R fails E) -> R {
-  if not memory.is_short() { return wait() }
+// Returns the revision that the update leads to.
+fn Viewer.send_update(edit self, edit connection: listener.Connection) -> Int {
+  @work_out_update()
+  (revision, size) = (@revision(), @sending.size())
+  if size == 0 { return revision }
 
+  columns = copy @shown.columns
+  heading = if @sending.is_fresh { "VIEW" } else { "UPDATE" }
+  var text = "{heading} revision={revision} lines={size}\n"
+  for at in 0..size {
+    if text.size >= piece_size {
+      @send(edit connection, text)
+      text.clear()
+    }
+
+    text.add("{replies.update_line(@sending.value, at, columns)}\n")
+  }
+
+  @sending = Frozen.of(Update.empty())
+  @send(edit connection, text)
+  revision
+}
+
+fn Viewer.work_out_update(edit self) {
+  (shown, sending) = memory.run_when_it_fits(() => {
+    current = database.state().view(@board, @label)
+    update = view.update_between(@shown.value, current)
+    (Frozen.of(current), Frozen.of(update))
+  }) catch Refusal(_) {
+    panic("a board is never removed")
+  }
+
+  @version = shown.revision
+  @shown = shown
+  @sending = sending
+}
+
+// ## Waiting
+
+// Everything that a viewer is sent has to go through this. It holds nothing back, or a later read
+// would be left to wait for the client.
+pub fn Viewer.send(edit self, edit connection: listener.Connection, text: Str) {
+  @keep_sharing_during(() => {
+    connection.send(text)
+    connection.flush()
+  })
+}
+
+// Runs `wait`, during which no update is sent. It's for a wait in the queue of changes, which is
+// brief, so sharing is only worth its time if memory is short.
+pub fn Viewer.sit_out<R: Any, E>(edit self, wait: fn() -> R fails E) -> R {
+  if memory.is_short() { @keep_sharing_during(wait) } else { wait() }
+}
+
+fn Viewer.keep_sharing_during<R: Any, E>(edit self, wait: fn() -> R fails E) -> R {
   tasks.cancel_when_with(edit self, wait, waiting => {
     // Ending would cancel `wait`.
     waiting.release_old_versions() catch _ { _ = tasks.sleep(forever) }
@@ -68,44 +130,25 @@ pub fn Viewer.sit_out<R: Any, E>(edit self, wait: fn() -> R fails E) -> R {
 }
 
 fn Viewer.release_old_versions(edit self) {
-  var revision = database.state().revision(@board)
   loop {
-    news = database.watch(state => state.revision(@board) != revision)
+    news = database.watch(state => state.revision(@board) != @version)
     if not news.key.wait_until(() => news.is_due()) { return }
 
-    revision = database.state().revision(@board)
-    @shown = memory.run_when_it_fits(() => {
+    (version, shown, sending) = memory.run_when_it_fits(() => {
       current = database.state().view(@board, @label)
 
       // Once the columns have changed, the next update starts afresh and needs none of it.
-      if not @shown.can_be_updated_to(current) { return Frozen.of(View.blank()) }
-      Frozen.of(@shown.sharing_cards_with(current))
+      kept = if @shown.can_be_updated_to(current) {
+        @shown.sharing_cards_with(current)
+      } else {
+        View.blank()
+      }
+
+      (current.revision, Frozen.of(kept), Frozen.of(@sending.sharing_cards_with(current)))
     })
+
+    @version = version
+    @shown = shown
+    @sending = sending
   }
-}
-
-// Returns the current view, and the update that leads to it from `shown`.
-fn compare(shown: View, board: Name, label: Name?) -> (Frozen<View>, Frozen<Update>) {
-  memory.run_when_it_fits(() => {
-    current = database.state().view(board, label)
-    update = view.update_between(shown, current)
-    (Frozen.of(current), Frozen.of(update))
-  })
-}
-
-fn send_update(edit connection: listener.Connection, current: View, update: Update) {
-  heading = if update.is_fresh { "VIEW" } else { "UPDATE" }
-  var text = "{heading} revision={current.revision} lines={update.size()}\n"
-  for column in update.columns { text.add("{replies.column(column)}\n") }
-  for id in update.left { text.add("{replies.leave(id)}\n") }
-  for placement in update.placed {
-    if text.size >= piece_size {
-      connection.send(text)
-      text.clear()
-    }
-
-    text.add("{replies.placement(placement, current.columns)}\n")
-  }
-
-  connection.send(text)
 }
