@@ -21,7 +21,7 @@ fn watch_bugs(port: net.Port, size: Size) -> List<Attendee> {
   people
 }
 
-fn ensure_view(reply: Str) {
+pub fn ensure_view(reply: Str) {
   ensure(reply.starts_with("OK "), "a view ends with OK: {reply}")
 }
 
