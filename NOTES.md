@@ -18,7 +18,8 @@ None.
 10. Each change raises its board's revision by exactly one, and its reply gives that revision.
 11. When I say what I saw, a card that I drop at the top or the bottom of a column isn't carried off by
     a neighbor that someone has moved since.
-12. So long as I keep reading, a meeting's drags don't cost me my connection or my reply.
+12. So long as I keep reading, I keep my connection and get a reply to each request, whatever other
+    clients do and whatever the memory limit is, from 32 MB up.
 13. When the columns change, only a card that `into` carries changes its column or becomes finished.
 14. When I say what I saw, my card never lands in a different column from the one that had that name on
     my screen.
@@ -28,6 +29,8 @@ None.
     cards exist.
 18. However long we drag cards, the data folder stays within a bound that depends only on the size of
     our boards.
+19. Once slow viewers have caught up or gone, the server works as it did before they came, with no
+    restart.
 
 ## Other rules that a user would notice
 - When two people drag the same card, the first to arrive wins, if the moves say which revision their
@@ -65,11 +68,12 @@ None.
   `ADDCOLUMN` and `RENAMECOLUMN` that isn't malformed then gets `ERR unsaved`. The other requests still
   work, so cards can be removed to make room.
 - Changes wait their turn if there isn't memory to save them together. One that runs out of memory even
-  so gets `ERR unsaved`, as it may while many people are slowly reading a large board, after a `WATCH`
-  or a change of columns.
+  so gets `ERR unsaved`. So does any change, on any board, while a viewer has yet to read what they're
+  due and the memory in use is within 2 MB of 13/16 of the limit.
 - While the data folder is being shrunk, changes wait. If that fails, they're still saved if they can be,
   and it's tried again a few megabytes later.
-- A connection's first `WATCH` gets `BYE busy` if three quarters of the memory limit is in use.
+- A connection's first `WATCH` gets `BYE busy` only if boards and caught-up viewers take three quarters of
+  the memory limit, as they can after a restart with a lower one.
 - A line may have 4,096 bytes. An empty one isn't a request, so it closes the connection.
 - A line that's still unfinished after 30 seconds gets `BYE idle`, and isn't run. For a viewer, each
   update starts that time again.

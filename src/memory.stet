@@ -1,5 +1,6 @@
 // Shares out the server's memory. Once three quarters of its limit is in use, the runtime stops any
-// task that needs much of it, as saving a large board does.
+// task that needs much of it, as saving a large board does. At seven eighths, it stops even the
+// work that viewers need to catch up, and so to let go of what they hold.
 import runtime
 import tasks
 import server/config
@@ -12,11 +13,21 @@ const working_memory = 12 << 20
 // A save writes its board out and reads it back, and holds both until it's on disk.
 const save_size_per_card = 4 << 10
 
+// One version of the largest board.
+const version_size = 2 << 20
+
 const retry_delay = 100ms
 
 pub fn has_room_for_data() -> Bool { config.has_memory_for_growth(working_memory) }
 
-pub fn has_room_for_viewer() -> Bool { in_use() < limit() / 4 * 3 }
+// What slow viewers hold is given back, so nobody is turned away for it.
+pub fn has_room_for_viewer() -> Bool { Crowd.is_reading() or long_lived() < limit() / 4 * 3 }
+
+// A change can leave slow viewers holding the cards as they were, so changes have to stop well
+// short of seven eighths.
+pub fn has_room_for_change() -> Bool {
+  not Crowd.is_reading() or in_use() + version_size < limit() / 16 * 13
+}
 
 pub fn is_short() -> Bool { in_use() > limit() / 2 }
 
@@ -46,3 +57,20 @@ pub fn long_lived() -> Int { runtime.read(:memory_long_lived) else 0 }
 fn in_use() -> Int { runtime.read(:memory) else 0 }
 
 fn limit() -> Int { runtime.read(:memory_limit) else Size.largest() }
+
+// ## The viewers who are being sent something
+
+pub shared port Crowd = Readers { join, leave, is_reading }
+default Crowd = Readers {}
+
+pub type Readers { count: Int = 0 }
+pub unique type Reader {} cleanup Crowd.leave()
+
+fn Readers.join(edit self) -> Reader {
+  @count += 1
+  Reader {}
+}
+
+fn Readers.leave(edit self) { @count -= 1 }
+
+fn Readers.is_reading(self) -> Bool { @count > 0 }

@@ -100,7 +100,8 @@ fn save_isolated(board: Name, command: Command) -> Text {
 }
 
 fn save_change(board: Name, command: Command) -> Text {
-  if command.may_add_data() and not memory.has_room_for_data() {
+  if not memory.has_room_for_change()
+      or (command.may_add_data() and not memory.has_room_for_data()) {
     Log.line("can't save a change: memory is full")
     return commands.refuse_unsaved(database.state(), board, command)
   }

@@ -110,6 +110,7 @@ fn Viewer.work_out_update(edit self) {
 // Everything that a viewer is sent has to go through this. It holds nothing back, or a later read
 // would be left to wait for the client.
 pub fn Viewer.send(edit self, edit connection: listener.Connection, text: Str) {
+  _reader = memory.Crowd.join()
   @keep_sharing_during(() => {
     connection.send(text)
     connection.flush()
