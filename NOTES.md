@@ -79,3 +79,5 @@ None.
   update starts that time again.
 - A connection that isn't watching is closed after 10 minutes of silence. A viewer may stay silent, but
   is dropped if an update has been stuck unread for a minute.
+- Memory is short when it's full, or half of the limit is in use. A stuck viewer is then dropped after 10
+  seconds, but not before someone who reads 100 KB a second could have read all that they were sent.

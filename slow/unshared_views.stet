@@ -27,7 +27,7 @@ fn main() {
   add_blocked_board(port)
   fill_memory(port)
 
-  var people = List.filled_by(blocker_count, _ => Attendee.with_small_buffer(port)), refusals = 0
+  var people = List.filled_by(blocker_count, _ => Attendee.with_buffer(port, 4_096)), refusals = 0
   for i, edit person in people {
     person.send("WATCH u")
     _ = tasks.sleep(50ms)

@@ -1,5 +1,6 @@
 // These tests run the real main on a simulated network, disk and clock.
 import random
+import runtime
 import tasks
 import server/scenarios {
   checkpoint, power_loss, send_sigterm, set_disk_fault, start, wait, write_bytes,
@@ -387,6 +388,40 @@ test "a viewer is dropped once an update has been stuck unread for a minute, and
     expect backlog.is_closed() == is_dropped
     expect backlog.bytes().contains("ENTER 400 ") != is_dropped
     expect send("owner", "MOVE t 1 done") == ["OK card=1 column=done position=0 revision=401"]
+  })
+}
+
+test "while memory is short, a viewer is dropped after 10 seconds of reading nothing, and no sooner" {
+  (pause, is_dropped) = each((8s, false), (11s, true))
+  with_server(() => {
+    _ = jam_viewer()
+    runtime.simulate_memory_shortage(true)
+    wait(pause)
+    expect write_bytes("slow", "", 5s).is_closed() == is_dropped
+  })
+}
+
+test "a stuck viewer is dropped when memory gets short, and not for a shortage that has passed" {
+  is_still_short = each(false, true)
+  with_server(() => {
+    _ = jam_viewer()
+    runtime.simulate_memory_shortage(true)
+    wait(5s)
+    runtime.simulate_memory_shortage(false)
+    wait(20s)
+    runtime.simulate_memory_shortage(is_still_short)
+    wait(1s)
+    expect write_bytes("slow", "", 5s).is_closed() == is_still_short
+  })
+}
+
+test "a viewer with nothing to read may stay silent while memory is short" {
+  with_server(() => {
+    set_up(bug_board)
+    _ = send("ann", "WATCH t")
+    runtime.simulate_memory_shortage(true)
+    wait(5m)
+    expect send("ann", "WATCH nowhere") == ["ERR no_board"]
   })
 }
 

@@ -29,7 +29,7 @@ pub fn has_room_for_change() -> Bool {
   not Crowd.is_reading() or in_use() + version_size < limit() / 16 * 13
 }
 
-pub fn is_short() -> Bool { in_use() > limit() / 2 }
+pub fn is_short() -> Bool { in_use() > limit() / 2 or not has_room_for_data() }
 
 pub fn save_size(card_count: Size) -> Size { (card_count + 1) * save_size_per_card }
 

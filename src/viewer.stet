@@ -8,6 +8,7 @@ import server/listener
 import ./memory
 import ./refusal { Refusal }
 import ./replies
+import ./stall
 import ./state { database }
 import ./view { Update, View }
 import ./words { Name }
@@ -23,6 +24,7 @@ pub type Viewer {
   shown: Frozen<View> = Frozen.of(View.blank()),
   sending: Frozen<Update> = Frozen.of(Update.empty()),
   version: Int = 0,  // The revision of the board whose copies of the cards those two share.
+  all_read_by: MonotonicTime,  // When the slowest reader would have read all that's been sent.
 }
 
 // Sends the whole view, which replaces any that the client had, and returns its revision.
@@ -34,8 +36,8 @@ pub fn start(
 ) -> Int {
   if database.state().revision(board) is none { fail Refusal.no_board }
 
+  var started = Viewer { board, label, all_read_by: watching?.all_read_by else Clock.monotonic() }
   watching = none  // The earlier view mustn't be held while this one is read.
-  var started = Viewer { board, label }
   revision = started.send_update(edit connection)
   watching = started
   revision
@@ -111,10 +113,17 @@ fn Viewer.work_out_update(edit self) {
 // would be left to wait for the client.
 pub fn Viewer.send(edit self, edit connection: listener.Connection, text: Str) {
   _reader = memory.Crowd.join()
-  @keep_sharing_during(() => {
-    connection.send(text)
-    connection.flush()
-  })
+  @all_read_by = stall.read_by(@all_read_by, Clock.monotonic(), text.size)
+  (socket, all_read_by) = (connection.socket, @all_read_by)
+  @keep_sharing_during(
+    () => tasks.cancel_when(
+      () => {
+        connection.send(text)
+        connection.flush()
+      },
+      () => stall.wait_for(socket, all_read_by),
+    )
+  )
 }
 
 // Runs `wait`, during which no update is sent. It's for a wait in the queue of changes, which is

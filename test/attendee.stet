@@ -12,8 +12,8 @@ pub const slowest_pause = 548ms  // With the largest cards, that's reading at 10
 pub type Attendee {
   socket: net.Conn,
   connection: listener.Connection,
-  screen: List<Int> = [],  // The cards' numbers, from the top.
-  revision: Int = 0,       // The one that the screen shows.
+  pub readonly screen: List<Int> = [],  // The cards' numbers, from the top.
+  pub readonly revision: Int = 0,       // The one that the screen shows.
   pub readonly is_in: Bool = false,
   confirmed: Int = 0,        // How many of their changes got OK.
   pub pause: Duration = 0s,  // How long they rest after every 100 lines of an update.
@@ -21,10 +21,10 @@ pub type Attendee {
 
 pub fn Attendee.new(port: net.Port) -> Attendee { Attendee.on(net.connect("127.0.0.1", port)) }
 
-// Their system takes only 4 KB that they haven't read.
-pub fn Attendee.with_small_buffer(port: net.Port) -> Attendee {
+// Their system takes about this many bytes that they haven't read.
+pub fn Attendee.with_buffer(port: net.Port, size: Size) -> Attendee {
   :ok(socket) = Sockets.open(:ipv4) else panic("there's no socket")
-  ensure(Sockets.set_option(socket, :receive_buffer, :number(4_096)) is :done, "the size is set")
+  ensure(Sockets.set_option(socket, :receive_buffer, :number(size)) is :done, "the size is set")
   ensure(Sockets.connect(socket, "127.0.0.1", port) is :connected, "the server is listening")
   Attendee.on(socket)
 }

@@ -3,7 +3,7 @@ import exec
 import net
 import settings
 import tasks
-import ./attendee { add_largest_board, crowd_size, hold_meeting, least_memory }
+import ./attendee { add_largest_board, crowd_size, hold_meeting, least_memory, together }
 import ./harness { ensure, fill_memory, start_server }
 
 // Each of these changes renumbers the column of every card.
@@ -11,7 +11,7 @@ fn reorder_while_everyone_drags(port: net.Port) {
   reorders = ["MOVECOLUMN t doing before=todo", "MOVECOLUMN t todo before=doing"]
   confirmed = hold_meeting(port, crowd_size, people => {
     for edit person in people { person.watch() }
-    tasks.each(edit people, (i, person) => {
+    together(edit people, (i, person) => {
       if i % 11 == 0 { person.change_columns(reorders[i % 2]) } else { person.drag(i) }
     })
   })

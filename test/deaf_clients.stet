@@ -25,7 +25,7 @@ fn main() {
   fill_memory(port)
 
   var team = List.filled_by(3, _ => watch_o(Attendee(port))), mover = Attendee(port)
-  var deaf = List.filled_by(56, _ => watch_o(Attendee.with_small_buffer(port)))
+  var deaf = List.filled_by(56, _ => watch_o(Attendee.with_buffer(port, 4_096)))
   for i, edit client in deaf {
     board = if i < 6 { "t" } else { "u" }
     client.send(List.filled(100, "WATCH {board}").join("\n"))

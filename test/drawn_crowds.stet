@@ -69,7 +69,7 @@ fn meet_in_a_crowd(port: net.Port, seed: Int) -> Int {
 
   confirmed = hold_meeting(port, team_size, people => {
     for edit person in people { person.watch() }
-    var clients = strangers.map(_ => Attendee.with_small_buffer(port))
+    var clients = strangers.map(_ => Attendee.with_buffer(port, 4_096))
     tasks.cancel_when_with(
       edit clients,
       () => together(edit people, (i, person) => team[i].take_part(edit person)),

@@ -4,7 +4,7 @@ import net
 import random
 import settings
 import tasks
-import ./attendee { add_largest_board, hold_meeting, least_memory }
+import ./attendee { add_largest_board, hold_meeting, least_memory, together }
 import ./harness { ensure, fill_memory, start_server }
 
 data Plan { arrival: Duration, reading: Duration, drags: List<Int> }
@@ -21,7 +21,7 @@ fn hold_drawn_meeting(port: net.Port, seed: Int) {
   })
 
   Console.print("meeting {seed}: {size} people come over {spread_ms} ms")
-  _ = hold_meeting(port, size, people => tasks.each(edit people, (i, person) => {
+  _ = hold_meeting(port, size, people => together(edit people, (i, person) => {
     _ = tasks.sleep(plans[i].arrival)
     person.watch(plans[i].reading)
     if not person.is_in { return }
