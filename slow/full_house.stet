@@ -32,7 +32,7 @@ fn main() {
   port = settings.port("PORT") else panic("PORT isn't set")
   server = start_empty_server(port, "256M")
   add_boards_t_and_o(port)
-  fill_memory(port)
+  fill_memory(port, cards_each: 40)
   var steady = Attendee.with_buffer(port, 4 << 20)
   steady.send(List.filled(views_to_read, "WATCH t").join("\n"))
   _ = tasks.all(() => read_steadily(edit steady), () => stall_everyone(port))

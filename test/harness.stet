@@ -69,11 +69,11 @@ pub fn add_board(port: net.Port, board: Str, card_count: Size) {
 }
 
 // Other teams add small boards, until there's no memory for more.
-pub fn fill_memory(port: net.Port) {
+pub fn fill_memory(port: net.Port, cards_each: Size = 20) {
   _ = tasks.map_index(8, team => {
     for number in 0..1_000 {
       board = "m{team}-{number}"
-      requests = ["CREATE {board} todo done"] + List.filled(20, add_largest_card(board))
+      requests = ["CREATE {board} todo done"] + List.filled(cards_each, add_largest_card(board))
       if converse(port, requests).has("ERR unsaved") { return }
     }
 

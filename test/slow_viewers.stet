@@ -43,7 +43,7 @@ pub fn ensure_recovery(port: net.Port) {
 pub fn stall_briefly(port: net.Port, memory: Str) {
   server = start_empty_server(port, memory)
   add_boards_t_and_o(port)
-  fill_memory(port)
+  fill_memory(port, cards_each: 40)
   var people = watch_bugs(port, 25), mover = Attendee(port)
   for i, edit person in people {
     person.send("WATCH t")
@@ -63,7 +63,7 @@ pub fn stall_briefly(port: net.Port, memory: Str) {
 pub fn read_over_slow_links(port: net.Port, memory: Str) {
   server = start_empty_server(port, memory)
   add_boards_t_and_o(port)
-  fill_memory(port)
+  fill_memory(port, cards_each: 40)
   var people = watch_bugs(port, crowd_size)
   _ = tasks.all(
     () => tasks.each(edit people, (i, person) => {
