@@ -12,7 +12,7 @@ import ./state { database }
 const measuring_interval = 16 << 20
 
 pub shared port Folder = DataFolder { path, allowance, count_save, is_due, note_measured }
-pub type DataFolder { folder: Path, most: Int, unmeasured: Int = 0 }
+pub type DataFolder { folder: Path, most: Int, unmeasured: Int = measuring_interval }
 
 // Call it once the boards are loaded. Until the first rewrite, their size in memory stands in for
 // their size on the disk, which is a little over half of that at most.
@@ -38,17 +38,15 @@ fn DataFolder.note_measured(edit self, allowance: Int) {
 fn allowance_for(boards_size: Int) -> Int { 4 * boards_size + (64 << 20) }
 
 // Call it before each save. If the folder has outgrown the boards, it waits for a whole rewrite.
+// Every save goes through the one slot, so that none overtakes those that had to wait.
 pub fn make_room(save_size: Size) {
-  if Folder.is_due() {
-    _ = slots.run_when_free("rewrites", () => 1, forever, measure)
-  }
-
-  Folder.count_save(save_size)
+  _ = slots.run_when_free("folder", () => 1, forever, () => {
+    if Folder.is_due() { measure() }
+    Folder.count_save(save_size)
+  })
 }
 
 fn measure() {
-  if not Folder.is_due() { return }  // Someone ahead in the queue has just done it.
-
   allowance = shrink_to(Folder.allowance()) catch failure {
     Log.line("can't shrink the data folder: {failure}")
     Folder.allowance()
