@@ -11,6 +11,9 @@ Give it at least 32 MB of memory, which is enough for 55 people to meet on the l
 is `STET_MEMORY`, as in `STET_MEMORY=64M`, or else the container's or the machine's. It takes up to two
 clients for each MB.
 
+The data folder stays under 100 MB plus five times the most memory that the boards have taken, however
+often they change.
+
 ## A session
 Connect with any line client, such as `nc 127.0.0.1 7400`, and type the lines that are marked `>`.
 
@@ -148,6 +151,17 @@ reply. Changes to hidden cards send nothing. If you fall behind, one update cove
 After a column is added, renamed, moved or removed, you get a `VIEW` in place of an `UPDATE`. It's what
 `WATCH` would send, without the `OK`.
 
+## Slow viewers
+So long as you keep reading, you keep your connection and get your replies, whatever other clients do.
+Reading 100 KB a second always counts.
+
+A viewer who has stopped reading is hung up on after a minute. While memory is short, meaning that it's
+full or half of the limit is in use, that's 10 seconds. It's longer only if someone who reads 100 KB a
+second could still be busy with what they've been sent, which is 11 seconds for the largest board.
+
+With memory full, changes can get `ERR unsaved` while a crowd is reading a large board, which each viewer
+does after a `WATCH` or a change of columns. That lasts only until the crowd has finished or gone.
+
 ## What's proved
 The proofs cover what the server decides. Reading a request, saving its change and sending the answer are
 only tested, so a change that's "accepted" below can still get `unsaved` or `unsure`.
@@ -204,6 +218,9 @@ For a viewer:
   or a column has been added, renamed, moved or removed since that view.
 - An `ENTER`, `SHIFT` or `EDIT` line gives the number, column, position, blockers and title that the
   update has for its card.
+- While a viewer waits, their cards are exchanged for the newest version's copies, to save memory. That
+  leaves their view as it was, unless the columns have changed and it's dropped. In an update that's being
+  sent, it changes no card's number, column, position, labels, blockers or title.
 
 No line makes the parser panic, and no board makes the search for a cycle panic or run forever.
 
@@ -227,14 +244,20 @@ run out.
 - That a swap is saved whole and sent in one `UPDATE`, so nobody sees half of it, even after a crash.
 - That cards can still be swapped, and cards and columns moved and removed, when boards have filled the
   memory.
-- That when memory is short, everyone in a meeting keeps their connection and their view, and each
+- That when memory is short, everyone who keeps reading keeps their connection and their view, and each
   drag, swap or change of columns gets `OK` or `ERR unsaved`.
+- That the server works as before once slow viewers have caught up or gone, and that 32 MB is enough for
+  a meeting.
+- The bound on the data folder.
 - The longest line, the time limits for a line, a silent client and a stuck viewer, and each `BYE`.
 
 The tests compare the server with a plain model, on one board and on two, and run it with racing clients
 and simulated faults. test/run.stet runs the built server with the largest board, and fills it with
-clients and with cards. The other scripts in test/ hold meetings on it and change its columns with its
-memory full, at 32 and 64 MB. The compiler checks that boards which earlier releases saved can be read.
+clients and with cards. The other scripts in test/ hold meetings on it, stall its viewers and measure its
+data folder, at 32 to 256 MB. The compiler checks that boards which earlier releases saved can be read.
+
+The scripts in slow/ take minutes, so the gate leaves them out. Run one in an empty folder, as in
+`PROGRAM=$PROJECT/tmp/main PORT=7400 stet run $PROJECT/slow/full_house.stet`.
 
 ## What's checked as it runs
 - On every save: no board is removed, and one that changes gets the next revision. This is proved too.
@@ -248,8 +271,12 @@ viewers. With 2,000 cards it took 10 to 15 ms, and about 200 ms if 500 people we
 memory each. With memory full, changes to a large board are saved one at a time, and 55 people who
 dragged at once were answered in 2 to 3 seconds.
 
-A change of columns sends every viewer their whole view, which is over 1 MB for the largest board. With
-memory full, changes can get `ERR unsaved` until a crowd has read theirs.
+Each change writes its whole board to the disk, so the data folder has to be shrunk from time to time. All
+changes wait for that, though views don't. With memory full, it took 0.1 s at 32 MB, after every 40 or so
+drags on the largest board, and 1.3 s at 256 MB, after every few hundred.
+
+A change of columns sends every viewer their whole view, which is over 1 MB for the largest board. A viewer
+who is slow to read it takes about 60 KB of memory, and up to 1 KB more for each card that changes meanwhile.
 
 A board can't be removed.
 
@@ -258,5 +285,6 @@ In src/, **board** has the rules, with **board_columns**, **placement** and **bl
 works out updates.
 **protocol** parses requests, **commands** carries them out on the stored **state**, and **replies**
 words the answers. **talk** handles a connection, and **viewer** keeps its view current.
-**memory** decides what there's room for.
+**memory** decides what there's room for, **stall** when a viewer has stopped reading, and **disk** when to
+shrink the data folder.
 **board_allows** says which changes have to be accepted, and the **_lemmas** files hold proofs.
