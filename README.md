@@ -62,12 +62,12 @@ A request is a line of UTF-8, with one space between words. Each gets one `OK` o
 | Request | What it does |
 |-|-|
 | `CREATE board column[:limit] …` | Creates a board with 2 to 32 columns. Cards in the last one are finished. |
-| `LIMIT board column limit` | Changes a column's limit. `-` is no limit. |
+| `LIMIT board column limit` | Changes a column's limit, but not to less than it holds. `-` is no limit. |
 | `ADDCOLUMN board column[:limit] before=other` | Adds an empty column just before `other`. |
 | `RENAMECOLUMN board column name` | Renames a column. It keeps its place, limit and cards. |
 | `MOVECOLUMN board column before=other` | Puts a column just before `other`, even if it's already there. |
 | `REMOVECOLUMN board column [into=other]` | Removes a column. With `into`, all its cards go to the bottom of `other`, in their order. |
-| `ADD board column labels title` | Adds a card at the bottom. `labels` is like `bug,ui`, or `-` for none. |
+| `ADD board column labels title` | Adds a card at the bottom. `labels` is like `bug,ui`, or `-` for none. A card's number is never used again on its board. |
 | `MOVE board card column [after=card] [before=card] [seen=revision]` | Moves a card. |
 | `SWAP board card other [seen=revision]` | Gives each of two cards the other's column and position, in one change. |
 | `REMOVE board card` | Removes a card, which then blocks no others. |
@@ -104,7 +104,8 @@ Before it hangs up, the server may send `BYE` and `busy` (it has no room for thi
 
 ## Where a card lands
 `after` and `before` are the cards above and below the gap on your screen. `seen` is the revision that
-your screen showed when the drag began. Send it, or you may undo a move that you never saw.
+your screen showed when the drag began. When two people drag one card and both send it, the first to arrive
+wins. A move without it is never `stale`, so it may undo a move that you never saw.
 
 A neighbor is ignored if it's no longer in that column.
 - With both left, the card lands right below `after`. But if they've crossed, or `after` was moved
@@ -265,6 +266,8 @@ The scripts in slow/ take minutes, so the gate leaves them out. Run one in an em
   blockers. That proof starts from an empty server, so it doesn't cover data from anywhere else.
 
 ## Limits of the design
+The server is meant for meetings of tens of people.
+
 A board is saved and compared whole. On a test machine, a move took about 1 ms with 200 cards and 20
 viewers. With 2,000 cards it took 10 to 15 ms, and about 200 ms if 500 people were watching. When all
 500 dragged at once, it took over half a minute to answer them. The largest cards take about 1 KB of
