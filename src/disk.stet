@@ -11,6 +11,9 @@ import ./state { database }
 // less than that on the disk.
 const measuring_interval = 16 << 20
 
+// Each save holds one share of the log, and a rewrite holds them all.
+const log_shares = 1 << 30
+
 pub shared port Folder = DataFolder { path, allowance, count_save, is_due, note_measured }
 pub type DataFolder { folder: Path, most: Int, unmeasured: Int = measuring_interval }
 
@@ -37,13 +40,16 @@ fn DataFolder.note_measured(edit self, allowance: Int) {
 // nobody up.
 fn allowance_for(boards_size: Int) -> Int { 4 * boards_size + (64 << 20) }
 
-// Call it before each save. If the folder has outgrown the boards, it waits for a whole rewrite.
-// Every save goes through the one slot, so that none overtakes those that had to wait.
-pub fn make_room(save_size: Size) {
+// Runs a save, or returns none if it's canceled first. If the folder has outgrown the boards, it
+// waits for a whole rewrite.
+pub fn run_with_room<R, E>(save_size: Size, save: fn() -> R fails E) -> R? {
+  // Every save goes through the one slot, so that none overtakes those that had to wait.
   _ = slots.run_when_free("folder", () => 1, forever, () => {
     if Folder.is_due() { measure() }
     Folder.count_save(save_size)
   })
+
+  slots.run_when_free_by_size("log", 1, log_shares, forever, save)
 }
 
 fn measure() {
@@ -59,8 +65,11 @@ fn measure() {
 fn shrink_to(allowance: Int) -> Int {
   if folder_size() <= allowance { return allowance }
 
-  tasks.isolated(() => database.erase_removed_data())
-  allowance_for(folder_size())
+  // The saves under way go first. If they landed afterwards, they'd be taken for boards.
+  slots.run_when_free_by_size("log", log_shares, log_shares, forever, () => {
+    tasks.isolated(() => database.erase_removed_data())
+    allowance_for(folder_size())
+  }) else allowance
 }
 
 fn folder_size() -> Int { io.list(Folder.path()).sum(entry => entry.stat.size) }

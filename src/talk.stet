@@ -85,8 +85,8 @@ fn respond(edit connection: listener.Connection, edit watching: Viewer?, line: [
 fn save_in_turn(board: Name, command: Command) -> Text {
   size = memory.save_size(database.state().card_count(board))
   slots.run_when_free_by_size("saves", size, memory.room_for_saves(), forever, () => {
-    disk.make_room(size)
-    save_isolated(board, command)
+    disk.run_with_room(size, () => save_isolated(board, command))
+      else commands.refuse_unsaved(database.state(), board, command)
   }) else commands.refuse_unsaved(database.state(), board, command)
 }
 
