@@ -1,10 +1,8 @@
 // With memory full, nearly every client that the server takes stalls on the largest board.
-import net
-import settings
 import tasks
-import /test/attendee { Attendee, slowest_pause }
-import /test/harness { converse, ensure, fill_memory, start_empty_server, stop_server }
-import /test/slow_viewers { add_boards_t_and_o, ensure_recovery, ensure_view }
+import /test/helpers/attendee { Attendee, slowest_pause }
+import /test/helpers/server { converse, ensure, fill_memory, start_empty_server, stop_server }
+import /test/helpers/slow_viewers { add_boards_t_and_o, ensure_recovery, ensure_view }
 
 const crowd_size = 500
 const views_to_read = 10
@@ -16,26 +14,25 @@ fn read_steadily(edit person: Attendee) {
   person.catch_up()
 }
 
-fn stall_everyone(port: net.Port) {
-  var crowd = List.filled_by(crowd_size, _ => Attendee.with_buffer(port, 4_096))
+fn stall_everyone() {
+  var crowd = List.filled_by(crowd_size, _ => Attendee.with_buffer(4_096))
   for edit client in crowd { client.send(List.filled(1_000, "WATCH t").join("\n")) }
 
   _ = tasks.sleep(5s)
-  ensure_view(converse(port, ["WATCH t"]).last() else "")
+  ensure_view(converse(["WATCH t"]).last() else "")
   _ = tasks.sleep(10s)
-  [moved] = converse(port, ["MOVE t 50 todo"]) else panic("a request gets one reply")
+  [moved] = converse(["MOVE t 50 todo"]) else panic("a request gets one reply")
   ensure(moved.starts_with("OK card=50 "), "changes work again within 15 seconds: {moved}")
   crowd.clear()
 }
 
 fn main() {
-  port = settings.port("PORT") else panic("PORT isn't set")
-  server = start_empty_server(port, "256M")
-  add_boards_t_and_o(port)
-  fill_memory(port, cards_each: 40)
-  var steady = Attendee.with_buffer(port, 4 << 20)
+  server = start_empty_server("256M")
+  add_boards_t_and_o()
+  fill_memory(cards_each: 40)
+  var steady = Attendee.with_buffer(4 << 20)
   steady.send(List.filled(views_to_read, "WATCH t").join("\n"))
-  _ = tasks.all(() => read_steadily(edit steady), () => stall_everyone(port))
-  ensure_recovery(port)
+  _ = tasks.all(() => read_steadily(edit steady), () => stall_everyone())
+  ensure_recovery()
   stop_server(server)
 }

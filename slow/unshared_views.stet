@@ -1,37 +1,34 @@
 // Removing a card that blocks all the others changes every card, so slow viewers can't share theirs
 // with the newest version. They fill the memory, which has to come back once they've caught up.
-import net
-import settings
 import tasks
-import /test/attendee { Attendee }
-import /test/harness {
+import /test/helpers/attendee { Attendee }
+import /test/helpers/server {
   add_board, converse, count, ensure, fill_memory, start_empty_server, stop_server,
 }
-import /test/slow_viewers { add_boards_t_and_o, ensure_recovery, ensure_view }
+import /test/helpers/slow_viewers { add_boards_t_and_o, ensure_recovery, ensure_view }
 
 const card_count = 1_100
 const blocker_count = 32
 
-fn add_blocked_board(port: net.Port) {
-  add_board(port, "u", card_count)
+fn add_blocked_board() {
+  add_board("u", card_count)
   for blocker in 1..=blocker_count {
     blocks = List.filled_by(card_count - blocker_count, i => "BLOCK u {card_count - i} {blocker}")
-    ensure(count(converse(port, blocks), "OK") == blocks.size, "the blockers fit")
+    ensure(count(converse(blocks), "OK") == blocks.size, "the blockers fit")
   }
 }
 
 fn main() {
-  port = settings.port("PORT") else panic("PORT isn't set")
-  server = start_empty_server(port, "128M")
-  add_boards_t_and_o(port)
-  add_blocked_board(port)
-  fill_memory(port)
+  server = start_empty_server("128M")
+  add_boards_t_and_o()
+  add_blocked_board()
+  fill_memory()
 
-  var people = List.filled_by(blocker_count, _ => Attendee.with_buffer(port, 4_096)), refusals = 0
+  var people = List.filled_by(blocker_count, _ => Attendee.with_buffer(4_096)), refusals = 0
   for i, edit person in people {
     person.send("WATCH u")
     _ = tasks.sleep(50ms)
-    [reply] = converse(port, ["REMOVE u {i + 1}"]) else panic("a request gets one reply")
+    [reply] = converse(["REMOVE u {i + 1}"]) else panic("a request gets one reply")
     ensure(reply.starts_with("OK ") or reply == "ERR unsaved", "a removal gets its reply: {reply}")
     if reply == "ERR unsaved" { refusals += 1 }
   }
@@ -39,6 +36,6 @@ fn main() {
   ensure(refusals > 0, "the crowd fills the memory")
   tasks.each(edit people, (_, person) => ensure_view(person.read_reply()))
   people.clear()
-  ensure_recovery(port)
+  ensure_recovery()
   stop_server(server)
 }

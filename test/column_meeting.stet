@@ -1,15 +1,11 @@
 // Reorders the largest board's columns during a meeting, on a built server whose memory is full.
-import exec
-import net
-import settings
-import tasks
-import ./attendee { add_largest_board, crowd_size, hold_meeting, least_memory, together }
-import ./harness { ensure, fill_memory, start_server }
+import ./helpers/attendee { add_largest_board, crowd_size, hold_meeting, least_memory, together }
+import ./helpers/server { ensure, fill_memory, start_server, stop_server }
 
 // Each of these changes renumbers the column of every card.
-fn reorder_while_everyone_drags(port: net.Port) {
+fn reorder_while_everyone_drags() {
   reorders = ["MOVECOLUMN t doing before=todo", "MOVECOLUMN t todo before=doing"]
-  confirmed = hold_meeting(port, crowd_size, people => {
+  confirmed = hold_meeting(crowd_size, people => {
     for edit person in people { person.watch() }
     together(edit people, (i, person) => {
       if i % 11 == 0 { person.change_columns(reorders[i % 2]) } else { person.drag(i) }
@@ -20,10 +16,9 @@ fn reorder_while_everyone_drags(port: net.Port) {
 }
 
 fn main() {
-  port = settings.port("PORT") else panic("PORT isn't set")
-  server = start_server(port, memory: least_memory)
-  add_largest_board(port)
-  fill_memory(port)
-  reorder_while_everyone_drags(port)
-  ensure(exec.stop(server, :term, 10s) is :exited(0), "the server stops cleanly")
+  server = start_server(memory: least_memory)
+  add_largest_board()
+  fill_memory()
+  reorder_while_everyone_drags()
+  stop_server(server)
 }

@@ -1,9 +1,8 @@
 // Clients ask for view after view and read none, on a built server whose memory is full.
-import settings
 import tasks
-import ./attendee { Attendee, least_memory }
-import ./harness { add_board, ensure, fill_memory, start_empty_server, stop_server }
-import ./slow_viewers { add_boards_t_and_o }
+import ./helpers/attendee { Attendee, least_memory }
+import ./helpers/server { add_board, ensure, fill_memory, start_empty_server, stop_server }
+import ./helpers/slow_viewers { add_boards_t_and_o }
 
 fn watch_o(take person: Attendee) -> Attendee {
   ensure(person.ask("WATCH o").starts_with("OK "), "everyone is let in")
@@ -18,14 +17,13 @@ fn ensure_answered(reply: Str) {
 }
 
 fn main() {
-  port = settings.port("PORT") else panic("PORT isn't set")
-  server = start_empty_server(port, least_memory)
-  add_boards_t_and_o(port)
-  add_board(port, "u", 150)
-  fill_memory(port)
+  server = start_empty_server(least_memory)
+  add_boards_t_and_o()
+  add_board("u", 150)
+  fill_memory()
 
-  var team = List.filled_by(3, _ => watch_o(Attendee(port))), mover = Attendee(port)
-  var deaf = List.filled_by(56, _ => watch_o(Attendee.with_buffer(port, 4_096)))
+  var team = List.filled_by(3, _ => watch_o(Attendee())), mover = Attendee()
+  var deaf = List.filled_by(56, _ => watch_o(Attendee.with_buffer(4_096)))
   for i, edit client in deaf {
     board = if i < 6 { "t" } else { "u" }
     client.send(List.filled(100, "WATCH {board}").join("\n"))

@@ -1,10 +1,8 @@
 // However the boards are shaped, and whoever changes them, the data folder stays in proportion.
-import net
 import random
-import settings
 import tasks
-import ./folder { peak_size_during }
-import ./harness {
+import ./helpers/folder { peak_size_during }
+import ./helpers/server {
   add_board, add_largest_card, converse, count, ensure, start_empty_server, stop_server,
 }
 
@@ -25,25 +23,24 @@ fn draw_change(edit rng: random.Rng) -> Text {
 }
 
 // Adds some boards beside t, and returns how many cards they have.
-fn add_other_boards(port: net.Port, edit rng: random.Rng, round: Int) -> Int {
+fn add_other_boards(edit rng: random.Rng, round: Int) -> Int {
   sizes = List.filled_by(1 + rng.below(4.pow(round + 1)), _ => Size(rng.below(20)))
-  for number, size in sizes { add_board(port, "b{round}-{number}", size) }
+  for number, size in sizes { add_board("b{round}-{number}", size) }
   sizes.sum()
 }
 
 fn main() {
-  port = settings.port("PORT") else panic("PORT isn't set")
-  server = start_empty_server(port, "8G")
-  add_board(port, "t", card_count)
+  server = start_empty_server("8G")
+  add_board("t", card_count)
   var rng = random.new(1), all_cards = card_count
   for round, clients in [1, 8, 160, 2] {
-    all_cards += add_other_boards(port, edit rng, round)
+    all_cards += add_other_boards(edit rng, round)
     changes = List.filled_by(clients, _ => {
       List.filled_by(change_count / clients, _ => draw_change(edit rng))
     })
 
     peak = peak_size_during(() => {
-      replies = tasks.map(changes, requests => converse(port, requests)).flat_map(each => each)
+      replies = tasks.map(changes, requests => converse(requests)).flat_map(each => each)
       ensure(count(replies, "OK") == change_count, "every change is confirmed")
     })
 

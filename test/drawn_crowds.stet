@@ -1,12 +1,10 @@
 // Whatever a crowd of other clients does, people who keep reading keep their connection, their view
 // and their replies, and the server is none the worse once the crowd has gone.
-import net
 import random
-import settings
 import tasks
-import ./attendee { Attendee, hold_meeting, least_memory, together }
-import ./harness { converse, ensure, fill_memory, start_empty_server, stop_server }
-import ./slow_viewers { add_boards_t_and_o, ensure_recovery }
+import ./helpers/attendee { Attendee, hold_meeting, least_memory, together }
+import ./helpers/server { converse, ensure, fill_memory, start_empty_server, stop_server }
+import ./helpers/slow_viewers { add_boards_t_and_o, ensure_recovery }
 
 const team_size = 8
 const steps_each = 8
@@ -61,15 +59,15 @@ fn Member.take_part(self, edit person: Attendee) {
 }
 
 // Returns how many changes were refused.
-fn meet_in_a_crowd(port: net.Port, seed: Int) -> Int {
+fn meet_in_a_crowd(seed: Int) -> Int {
   var rng = random.new(seed)
   team = List.filled_by(team_size, _ => draw_member(edit rng))
   strangers = List.filled_by(30 + rng.below(24), _ => draw_stranger(edit rng))
   Console.print("meeting {seed}: {strangers.size} strangers")
 
-  confirmed = hold_meeting(port, team_size, people => {
+  confirmed = hold_meeting(team_size, people => {
     for edit person in people { person.watch() }
-    var clients = strangers.map(_ => Attendee.with_buffer(port, 4_096))
+    var clients = strangers.map(_ => Attendee.with_buffer(4_096))
     tasks.cancel_when_with(
       edit clients,
       () => together(edit people, (i, person) => team[i].take_part(edit person)),
@@ -88,16 +86,15 @@ fn meet_in_a_crowd(port: net.Port, seed: Int) -> Int {
 }
 
 fn main() {
-  port = settings.port("PORT") else panic("PORT isn't set")
-  server = start_empty_server(port, least_memory)
-  add_boards_t_and_o(port)
+  server = start_empty_server(least_memory)
+  add_boards_t_and_o()
   for seed in 1..=2 {
-    ensure(meet_in_a_crowd(port, seed) == 0, "a crowd doesn't use up the memory that's to spare")
-    ensure(converse(port, ["CREATE b{seed} todo done"]) == ["OK revision=0"], "there's room again")
+    ensure(meet_in_a_crowd(seed) == 0, "a crowd doesn't use up the memory that's to spare")
+    ensure(converse(["CREATE b{seed} todo done"]) == ["OK revision=0"], "there's room again")
   }
 
-  fill_memory(port)
-  for seed in 3..=4 { _ = meet_in_a_crowd(port, seed) }
-  ensure_recovery(port)
+  fill_memory()
+  for seed in 3..=4 { _ = meet_in_a_crowd(seed) }
+  ensure_recovery()
   stop_server(server)
 }

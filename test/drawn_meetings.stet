@@ -1,17 +1,14 @@
 // Holds meetings of many shapes, on a built server that has the least memory and has filled it.
-import exec
-import net
 import random
-import settings
 import tasks
-import ./attendee { add_largest_board, hold_meeting, least_memory, together }
-import ./harness { ensure, fill_memory, start_server }
+import ./helpers/attendee { add_largest_board, hold_meeting, least_memory, together }
+import ./helpers/server { fill_memory, start_server, stop_server }
 
 data Plan { arrival: Duration, reading: Duration, drags: List<Int> }
 
 // Draws a crowd that may be more than there's room for. They come and drag at different times, and
 // some are slow to read the board.
-fn hold_drawn_meeting(port: net.Port, seed: Int) {
+fn hold_drawn_meeting(seed: Int) {
   var rng = random.new(seed)
   (size, spread_ms) = (30 + rng.below(50), 1 + rng.below(1_500))
   plans = List.filled_by(size, _ => Plan {
@@ -21,7 +18,7 @@ fn hold_drawn_meeting(port: net.Port, seed: Int) {
   })
 
   Console.print("meeting {seed}: {size} people come over {spread_ms} ms")
-  _ = hold_meeting(port, size, people => together(edit people, (i, person) => {
+  _ = hold_meeting(size, people => together(edit people, (i, person) => {
     _ = tasks.sleep(plans[i].arrival)
     person.watch(plans[i].reading)
     if not person.is_in { return }
@@ -30,10 +27,9 @@ fn hold_drawn_meeting(port: net.Port, seed: Int) {
 }
 
 fn main() {
-  port = settings.port("PORT") else panic("PORT isn't set")
-  server = start_server(port, memory: least_memory)
-  add_largest_board(port)
-  fill_memory(port)
-  for seed in 1..=4 { hold_drawn_meeting(port, seed) }
-  ensure(exec.stop(server, :term, 10s) is :exited(0), "the server stops cleanly")
+  server = start_server(memory: least_memory)
+  add_largest_board()
+  fill_memory()
+  for seed in 1..=4 { hold_drawn_meeting(seed) }
+  stop_server(server)
 }

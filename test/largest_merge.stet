@@ -1,27 +1,24 @@
 // Merges the largest column into another while a crowd watches, on a built server with memory full.
-import exec
-import net
-import settings
 import server/listener
-import ./attendee { add_largest_board, crowd_size, least_memory }
-import ./harness { converse, ensure, fill_memory, start_server }
+import ./helpers/attendee { add_largest_board, crowd_size, least_memory }
+import ./helpers/server { connect, converse, ensure, fill_memory, start_server, stop_server }
 
 fn read_lines(edit connection: listener.Connection, count: Size) -> List<Text> {
   List.filled_by(count, _ => connection.read_line(4_096).utf8_lossy())
 }
 
 // Nobody reads their new view until the merge is confirmed, and then they read one at a time.
-fn merge_while_everyone_watches(port: net.Port) {
-  sockets = List.filled_by(crowd_size, _ => net.connect("127.0.0.1", port))
+fn merge_while_everyone_watches() {
+  sockets = List.filled_by(crowd_size, _ => connect())
   var viewers = sockets.map(socket => listener.wrap_outgoing(socket.id(), 60s))
   for edit viewer in viewers {
     viewer.send("WATCH t\n")
     ensure(read_lines(edit viewer, 2_005).last() == "OK revision=2000", "everyone is let in")
   }
 
-  fill_memory(port)
-  ensure(converse(port, ["ADDCOLUMN t qa before=done"]) == ["ERR unsaved"], "memory is full")
-  ensure(converse(port, ["REMOVECOLUMN t todo into=doing"]) == ["OK revision=2001"], "a merge fits")
+  fill_memory()
+  ensure(converse(["ADDCOLUMN t qa before=done"]) == ["ERR unsaved"], "memory is full")
+  ensure(converse(["REMOVECOLUMN t todo into=doing"]) == ["OK revision=2001"], "a merge fits")
   for edit viewer in viewers {
     lines = read_lines(edit viewer, 2_003)
     ensure(
@@ -38,9 +35,8 @@ fn merge_while_everyone_watches(port: net.Port) {
 }
 
 fn main() {
-  port = settings.port("PORT") else panic("PORT isn't set")
-  server = start_server(port, memory: least_memory)
-  add_largest_board(port)
-  merge_while_everyone_watches(port)
-  ensure(exec.stop(server, :term, 10s) is :exited(0), "the server stops cleanly")
+  server = start_server(memory: least_memory)
+  add_largest_board()
+  merge_while_everyone_watches()
+  stop_server(server)
 }

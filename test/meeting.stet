@@ -1,13 +1,10 @@
 // Holds meetings on the largest board, on a built server whose memory is full.
-import exec
-import net
-import settings
 import tasks
-import ./attendee { add_largest_board, crowd_size, hold_meeting, least_memory }
-import ./harness { ensure, fill_memory, start_server }
+import ./helpers/attendee { add_largest_board, crowd_size, hold_meeting, least_memory }
+import ./helpers/server { ensure, fill_memory, start_server, stop_server }
 
-fn drag_at_once(port: net.Port) {
-  confirmed = hold_meeting(port, crowd_size, people => tasks.each(edit people, (i, person) => {
+fn drag_at_once() {
+  confirmed = hold_meeting(crowd_size, people => tasks.each(edit people, (i, person) => {
     person.watch()
     if person.is_in { person.drag(i + 1) }
   }))
@@ -16,8 +13,8 @@ fn drag_at_once(port: net.Port) {
 }
 
 // Once everyone has read the board, they queue up with each of them showing a different revision.
-fn keep_dragging(port: net.Port) {
-  confirmed = hold_meeting(port, crowd_size, people => {
+fn keep_dragging() {
+  confirmed = hold_meeting(crowd_size, people => {
     for edit person in people { person.watch() }
     tasks.each(edit people, (i, person) => {
       for _ in 0..2 { person.drag(i + 1) }
@@ -28,16 +25,15 @@ fn keep_dragging(port: net.Port) {
 }
 
 fn main() {
-  port = settings.port("PORT") else panic("PORT isn't set")
-  small = start_server(port, memory: least_memory)
-  add_largest_board(port)
-  drag_at_once(port)
-  fill_memory(port)
-  keep_dragging(port)
-  ensure(exec.stop(small, :term, 10s) is :exited(0), "the server stops cleanly")
+  small = start_server(memory: least_memory)
+  add_largest_board()
+  drag_at_once()
+  fill_memory()
+  keep_dragging()
+  stop_server(small)
 
-  larger = start_server(port, memory: "64M")
-  fill_memory(port)
-  drag_at_once(port)
-  ensure(exec.stop(larger, :term, 10s) is :exited(0), "the server stops cleanly")
+  larger = start_server(memory: "64M")
+  fill_memory()
+  drag_at_once()
+  stop_server(larger)
 }

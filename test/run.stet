@@ -1,11 +1,12 @@
 // Runs the built server with the largest board, a crowd on real sockets, a kill, and more clients
 // and cards than it has room for. Tests of behavior, races and failures are in src/main.tests.
-import exec
 import net
-import settings
 import tasks
 import server/listener
-import ./harness { add_largest_card, converse, count, ensure, fill_memory, start_server }
+import ./helpers/server {
+  add_largest_card, connect, converse, count, ensure, fill_memory, kill_server, start_server,
+  stop_server,
+}
 
 const card_count = 2_000
 const crowd_size = 40
@@ -14,22 +15,18 @@ const few_files = 64
 const little_memory = "48M"
 const less_memory = "45M"
 
-fn fill_board(port: net.Port) {
+fn fill_board() {
   adds = List.filled(card_count + 1, add_largest_card("t"))
-  _ = converse(port, ["CREATE t todo doing:{doing_limit} done"])
-  replies = converse(port, adds)
+  _ = converse(["CREATE t todo doing:{doing_limit} done"])
+  replies = converse(adds)
   ensure(count(replies, "OK") == card_count and count(replies, "ERR quota") == 1, "the board fills")
 }
 
 // Everyone watches, drags a card of their own to the limited column, and drags the same last card.
-fn hold_meeting(port: net.Port) {
+fn hold_meeting() {
   lines = tasks
     .map_index(crowd_size, i => {
-      converse(port, [
-        "WATCH t",
-        "MOVE t {i + 1} doing",
-        "MOVE t {card_count} done seen={card_count}",
-      ])
+      converse(["WATCH t", "MOVE t {i + 1} doing", "MOVE t {card_count} done seen={card_count}"])
     })
     .flat_map(each => each)
 
@@ -38,7 +35,7 @@ fn hold_meeting(port: net.Port) {
   ensure(count(lines, "ERR stale") == crowd_size - 1, "one person gets the last card")
 }
 
-fn edit_board(port: net.Port) {
+fn edit_board() {
   blocks = List.filled_by(32, i => "BLOCK t 100 {101 + i}")
   others: List<Text> = [
     "UNBLOCK t 100 101",
@@ -51,7 +48,7 @@ fn edit_board(port: net.Port) {
     "RENAMECOLUMN t qa spare-110",
     "ADDCOLUMN t spare-111 before=todo",
   ]
-  ensure(count(converse(port, blocks + others), "ERR") == 0, "a full board can be edited")
+  ensure(count(converse(blocks + others), "ERR") == 0, "a full board can be edited")
 }
 
 fn ask(socket: net.Conn, request: Str) -> Text {
@@ -61,11 +58,11 @@ fn ask(socket: net.Conn, request: Str) -> Text {
 }
 
 // Clients connect and stay, until one is turned away.
-fn fill_server(port: net.Port) {
+fn fill_server() {
   var admitted = List<net.Conn>()
   loop {
     ensure(admitted.size < few_files, "the server fills")
-    socket = net.connect("127.0.0.1", port)
+    socket = connect()
     reply = ask(socket, "CREATE b{admitted.size} todo done")
     if reply == "BYE busy" { break }
     ensure(reply == "OK revision=0", "a client is served or told that the server is busy")
@@ -81,11 +78,11 @@ fn fill_server(port: net.Port) {
 
   admitted.clear()
   _ = tasks.sleep(1s)
-  ensure(converse(port, ["CREATE late todo done"]) == ["OK revision=0"], "there's room again")
+  ensure(converse(["CREATE late todo done"]) == ["OK revision=0"], "there's room again")
 }
 
 // Tries each kind of request that adds nothing, on this card of the largest board.
-fn work_with_full_memory(port: net.Port, card: Int) {
+fn work_with_full_memory(card: Int) {
   for request in [
     "WATCH t",
     "MOVE t {card} todo",
@@ -97,13 +94,13 @@ fn work_with_full_memory(port: net.Port, card: Int) {
     "MOVECOLUMN t spare-{card} before=done",
     "REMOVECOLUMN t spare-{card}",
   ] {
-    lines = converse(port, [request]) catch _ { [] }
+    lines = converse([request]) catch _ { [] }
     ensure(count(lines, "OK") == 1, "`{request}` works when memory is full")
   }
 }
 
 // Tries each of the other kinds. Any that got through could use up the room that the rest need.
-fn add_with_full_memory(port: net.Port) {
+fn add_with_full_memory() {
   for request in [
     "CREATE more todo done",
     "ADD t todo - More",
@@ -113,37 +110,36 @@ fn add_with_full_memory(port: net.Port) {
     "ADDCOLUMN t qa before=done",
     "RENAMECOLUMN t done live",
   ] {
-    lines = converse(port, [request]) catch _ { [] }
+    lines = converse([request]) catch _ { [] }
     ensure(lines == ["ERR unsaved"], "`{request}` is refused when memory is full")
   }
 }
 
 fn main() {
-  port = settings.port("PORT") else panic("PORT isn't set")
-  first = start_server(port)
-  fill_board(port)
-  hold_meeting(port)
-  edit_board(port)
-  board = converse(port, ["WATCH t"])
-  _ = exec.stop(first, :kill, 10s)
+  first = start_server()
+  fill_board()
+  hold_meeting()
+  edit_board()
+  board = converse(["WATCH t"])
+  kill_server(first)
 
-  second = start_server(port)
-  ensure(converse(port, ["WATCH t"]) == board, "the board survives a kill")
-  ensure(exec.stop(second, :term, 10s) is :exited(0), "the server stops cleanly")
+  second = start_server()
+  ensure(converse(["WATCH t"]) == board, "the board survives a kill")
+  stop_server(second)
 
-  third = start_server(port, few_files)
-  fill_server(port)
-  ensure(exec.stop(third, :term, 10s) is :exited(0), "the server stops cleanly")
+  third = start_server(max_files: few_files)
+  fill_server()
+  stop_server(third)
 
-  fourth = start_server(port, memory: little_memory)
-  ensure(count(converse(port, ["ADD late todo - Plan"]), "OK") == 1, "there's memory at first")
-  fill_memory(port)
-  work_with_full_memory(port, 110)
-  ensure(exec.stop(fourth, :term, 10s) is :exited(0), "the server stops cleanly")
+  fourth = start_server(memory: little_memory)
+  ensure(count(converse(["ADD late todo - Plan"]), "OK") == 1, "there's memory at first")
+  fill_memory()
+  work_with_full_memory(110)
+  stop_server(fourth)
 
   // With a little less, memory stays full however much the restart has freed.
-  fifth = start_server(port, memory: less_memory)
-  add_with_full_memory(port)
-  work_with_full_memory(port, 111)
-  ensure(exec.stop(fifth, :term, 10s) is :exited(0), "the server stops cleanly")
+  fifth = start_server(memory: less_memory)
+  add_with_full_memory()
+  work_with_full_memory(111)
+  stop_server(fifth)
 }

@@ -1,11 +1,9 @@
 // Moves a column in a meeting of people who read about 1 MB a second, with no other boards.
-import net
-import settings
-import ./attendee { add_largest_board, crowd_size, hold_meeting, least_memory, together }
-import ./harness { ensure, start_empty_server, stop_server }
+import ./helpers/attendee { add_largest_board, crowd_size, hold_meeting, least_memory, together }
+import ./helpers/server { ensure, start_empty_server, stop_server }
 
-fn move_a_column_while_everyone_drags(port: net.Port) {
-  confirmed = hold_meeting(port, crowd_size, people => {
+fn move_a_column_while_everyone_drags() {
+  confirmed = hold_meeting(crowd_size, people => {
     for edit person in people {
       person.watch()
       person.pause = 50ms
@@ -26,11 +24,10 @@ fn move_a_column_while_everyone_drags(port: net.Port) {
 }
 
 fn main() {
-  port = settings.port("PORT") else panic("PORT isn't set")
   for memory in [least_memory, "64M"] {
-    server = start_empty_server(port, memory)
-    add_largest_board(port)
-    move_a_column_while_everyone_drags(port)
+    server = start_empty_server(memory)
+    add_largest_board()
+    move_a_column_while_everyone_drags()
     stop_server(server)
   }
 }

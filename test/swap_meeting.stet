@@ -1,14 +1,11 @@
 // Has a crowd swap the largest board's cards, on a built server whose memory is full.
-import exec
-import net
-import settings
 import tasks
-import ./attendee { add_largest_board, crowd_size, hold_meeting, least_memory }
-import ./harness { ensure, fill_memory, start_server }
+import ./helpers/attendee { add_largest_board, crowd_size, hold_meeting, least_memory }
+import ./helpers/server { ensure, fill_memory, start_server, stop_server }
 
 // They all want the card that starts at the bottom.
-fn swap_at_once(port: net.Port) {
-  confirmed = hold_meeting(port, crowd_size, people => {
+fn swap_at_once() {
+  confirmed = hold_meeting(crowd_size, people => {
     for edit person in people { person.watch() }
     tasks.each(edit people, (i, person) => person.swap(i + 1, 2_000))
   })
@@ -17,10 +14,9 @@ fn swap_at_once(port: net.Port) {
 }
 
 fn main() {
-  port = settings.port("PORT") else panic("PORT isn't set")
-  server = start_server(port, memory: least_memory)
-  add_largest_board(port)
-  fill_memory(port)
-  swap_at_once(port)
-  ensure(exec.stop(server, :term, 10s) is :exited(0), "the server stops cleanly")
+  server = start_server(memory: least_memory)
+  add_largest_board()
+  fill_memory()
+  swap_at_once()
+  stop_server(server)
 }

@@ -1,13 +1,19 @@
-// What the scripts share. Each starts in an empty folder, with the built program's path in PROGRAM
-// and a free port in PORT.
+// Starts the built server, and talks to it. Each script starts in an empty folder, with the
+// program's path in PROGRAM and a free port in PORT.
 import exec
 import io
 import net
+import settings
 import tasks
 import server/listener
 
+pub fn port() -> net.Port {
+  given = settings.port("PORT") catch _ { panic("PORT isn't a port") }
+  given else panic("PORT isn't set")
+}
+
 // The server takes as many clients as it has files for.
-pub fn start_server(port: net.Port, max_files: Int = 256, memory: Str = "1G") -> exec.Child {
+pub fn start_server(max_files: Int = 256, memory: Str = "1G") -> exec.Child {
   program = Env.get("PROGRAM") else panic("PROGRAM isn't set")
   script = `ulimit -n "$1" && STET_MEMORY="$3" exec "$0" --listen "$2"`
   command = exec.any_program("/bin/sh", [
@@ -15,7 +21,7 @@ pub fn start_server(port: net.Port, max_files: Int = 256, memory: Str = "1G") ->
     script,
     copy Str(program),
     "{max_files}",
-    "127.0.0.1:{port}",
+    "127.0.0.1:{port()}",
     copy memory,
   ])
   :started(server) = exec.start(command, exec.Start { output: :pipe, error: :inherit })
@@ -24,18 +30,22 @@ pub fn start_server(port: net.Port, max_files: Int = 256, memory: Str = "1G") ->
   server
 }
 
-pub fn start_empty_server(port: net.Port, memory: Str) -> exec.Child {
+pub fn start_empty_server(memory: Str) -> exec.Child {
   if io.exists("data") { io.remove_tree("data") }
-  start_server(port, max_files: 1_024, memory: memory)
+  start_server(max_files: 1_024, memory: memory)
 }
 
 pub fn stop_server(server: exec.Child) {
   ensure(exec.stop(server, :term, 10s) is :exited(0), "the server stops cleanly")
 }
 
+pub fn kill_server(server: exec.Child) { _ = exec.stop(server, :kill, 10s) }
+
+pub fn connect() -> net.Conn { net.connect("127.0.0.1", port()) }
+
 // Sends the requests one at a time on a new connection, and returns every line that comes back.
-pub fn converse(port: net.Port, requests: [Text]) -> List<Text> {
-  socket = net.connect("127.0.0.1", port)
+pub fn converse(requests: [Text]) -> List<Text> {
+  socket = connect()
   var connection = listener.wrap_outgoing(socket.id(), 60s), lines = List<Text>()
   for request in requests {
     connection.send("{request}\n")
@@ -63,18 +73,18 @@ pub fn add_largest_card(board: Str) -> Text {
 }
 
 // Its cards are the largest that there can be, and are all in todo.
-pub fn add_board(port: net.Port, board: Str, card_count: Size) {
+pub fn add_board(board: Str, card_count: Size) {
   requests = ["CREATE {board} todo doing done"] + List.filled(card_count, add_largest_card(board))
-  ensure(count(converse(port, requests), "OK") == requests.size, "the board fits")
+  ensure(count(converse(requests), "OK") == requests.size, "the board fits")
 }
 
 // Other teams add small boards, until there's no memory for more.
-pub fn fill_memory(port: net.Port, cards_each: Size = 20) {
+pub fn fill_memory(cards_each: Size = 20) {
   _ = tasks.map_index(8, team => {
     for number in 0..1_000 {
       board = "m{team}-{number}"
       requests = ["CREATE {board} todo done"] + List.filled(cards_each, add_largest_card(board))
-      if converse(port, requests).has("ERR unsaved") { return }
+      if converse(requests).has("ERR unsaved") { return }
     }
 
     panic("the memory never filled")

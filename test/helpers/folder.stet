@@ -1,10 +1,10 @@
 // Measures the data folder while boards change.
-import exec
 import io
-import net
 import tasks
 import ./attendee { add_largest_board }
-import ./harness { converse, ensure, fill_memory, start_empty_server, start_server, stop_server }
+import ./server {
+  converse, ensure, fill_memory, kill_server, start_empty_server, start_server, stop_server,
+}
 
 // Returns the most bytes that the folder held while `work` ran.
 pub fn peak_size_during<E>(work: fn() fails E) -> Int {
@@ -19,23 +19,23 @@ pub fn peak_size_during<E>(work: fn() fails E) -> Int {
   peak
 }
 
-pub fn drag_with_memory_full(port: net.Port, memory: Str, pause: Duration) {
-  first = start_empty_server(port, memory)
-  add_largest_board(port)
-  fill_memory(port)
+pub fn drag_with_memory_full(memory: Str, pause: Duration) {
+  first = start_empty_server(memory)
+  add_largest_board()
+  fill_memory()
   peak = peak_size_during(() => {
     for card in 1..=900 {
       reply = "OK card={card} column=todo position=1999 revision={2_000 + card}"
-      ensure(converse(port, ["MOVE t {card} todo"]) == [reply], "card {card} is moved")
+      ensure(converse(["MOVE t {card} todo"]) == [reply], "card {card} is moved")
       _ = tasks.sleep(pause)
     }
   })
 
   ensure(peak <= 200_000_000, "the folder stays within 200 MB: it reached {peak} bytes")
-  _ = exec.stop(first, :kill, 10s)
+  kill_server(first)
 
-  second = start_server(port, memory: memory)
-  cards = converse(port, ["WATCH t"])[4..2_004]
+  second = start_server(memory: memory)
+  cards = converse(["WATCH t"])[4..2_004]
   for at, line in cards {
     ensure(line.starts_with("ENTER {(900 + at) % 2_000 + 1} todo {at} "), "the moves are kept")
   }

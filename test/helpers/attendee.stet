@@ -3,7 +3,7 @@ import net
 import sockets { Sockets }
 import tasks
 import server/listener
-import ./harness { add_board, ensure }
+import ./server { add_board, connect, ensure, port }
 
 pub const crowd_size = 55
 pub const least_memory = "32M"   // README.md gives this.
@@ -19,13 +19,13 @@ pub type Attendee {
   pub pause: Duration = 0s,  // How long they rest after every 100 lines of an update.
 }
 
-pub fn Attendee.new(port: net.Port) -> Attendee { Attendee.on(net.connect("127.0.0.1", port)) }
+pub fn Attendee.new() -> Attendee { Attendee.on(connect()) }
 
 // Their system takes about this many bytes that they haven't read.
-pub fn Attendee.with_buffer(port: net.Port, size: Size) -> Attendee {
+pub fn Attendee.with_buffer(size: Size) -> Attendee {
   :ok(socket) = Sockets.open(:ipv4) else panic("there's no socket")
   ensure(Sockets.set_option(socket, :receive_buffer, :number(size)) is :done, "the size is set")
-  ensure(Sockets.connect(socket, "127.0.0.1", port) is :connected, "the server is listening")
+  ensure(Sockets.connect(socket, "127.0.0.1", port()) is :connected, "the server is listening")
   Attendee.on(socket)
 }
 
@@ -122,10 +122,10 @@ fn number(word: Str) -> Int {
 
 // ## Meetings
 
-pub fn add_largest_board(port: net.Port) { add_board(port, "t", 2_000) }
+pub fn add_largest_board() { add_board("t", 2_000) }
 
-fn newcomer(port: net.Port) -> Attendee {
-  var person = Attendee(port)
+fn newcomer() -> Attendee {
+  var person = Attendee()
   person.watch()
   ensure(person.is_in, "there's room between meetings")
   person
@@ -150,9 +150,9 @@ pub fn together(edit people: List<Attendee>, act: concurrent fn(Int, edit Attend
 }
 
 // Returns how many changes were confirmed.
-pub fn hold_meeting(port: net.Port, size: Int, run: fn(edit List<Attendee>)) -> Int {
-  first_revision = newcomer(port).revision
-  var people = List.filled_by(size, _ => Attendee(port))
+pub fn hold_meeting(size: Int, run: fn(edit List<Attendee>)) -> Int {
+  first_revision = newcomer().revision
+  var people = List.filled_by(size, _ => Attendee())
   run(edit people)
 
   people.retain(person => person.is_in)
@@ -162,7 +162,7 @@ pub fn hold_meeting(port: net.Port, size: Int, run: fn(edit List<Attendee>)) -> 
   people.clear()
   _ = tasks.sleep(200ms)
 
-  late = newcomer(port)
+  late = newcomer()
   ensure(late.revision == first_revision + confirmed, "just the confirmed changes were saved")
   ensure(screens.all(screen => screen == late.screen), "everyone keeps their view")
   confirmed

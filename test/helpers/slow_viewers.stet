@@ -1,19 +1,16 @@
 // People who are slow to read the largest board, or never do, while its cards move.
-import net
 import tasks
 import ./attendee { Attendee, add_largest_board, crowd_size, slowest_pause }
-import ./harness {
-  add_board, converse, count, ensure, fill_memory, start_empty_server, stop_server,
-}
+import ./server { add_board, converse, ensure, fill_memory, start_empty_server, stop_server }
 
-pub fn add_boards_t_and_o(port: net.Port) {
-  add_largest_board(port)
-  add_board(port, "o", 3)
+pub fn add_boards_t_and_o() {
+  add_largest_board()
+  add_board("o", 3)
 }
 
 // These people are let in with an empty view, so nothing can turn them away from a larger one.
-fn watch_bugs(port: net.Port, size: Size) -> List<Attendee> {
-  var people = List.filled_by(size, _ => Attendee(port))
+fn watch_bugs(size: Size) -> List<Attendee> {
+  var people = List.filled_by(size, _ => Attendee())
   for edit person in people {
     ensure(person.ask("WATCH t bug").starts_with("OK "), "everyone is let in")
   }
@@ -26,25 +23,25 @@ pub fn ensure_view(reply: Str) {
 }
 
 // Call it once the slow viewers have left.
-pub fn ensure_recovery(port: net.Port) {
+pub fn ensure_recovery() {
   _ = tasks.sleep(5s)
   [moved, removed] =
-    converse(port, ["MOVE t 1 todo", "REMOVE t 2000"]) else panic("two requests get two replies")
+    converse(["MOVE t 1 todo", "REMOVE t 2000"]) else panic("two requests get two replies")
   ensure(moved.starts_with("OK card=1 column=todo position=1999 "), "a move works again: {moved}")
   ensure(removed.starts_with("OK "), "a removal works again: {removed}")
 
-  view = converse(port, ["WATCH o"]) catch _ { [] }
+  view = converse(["WATCH o"]) catch _ { [] }
   ensure(
     view.size == 8 and view[0] == "VIEW revision=3 lines=6" and view[7] == "OK revision=3",
     "a new viewer is let in again",
   )
 }
 
-pub fn stall_briefly(port: net.Port, memory: Str) {
-  server = start_empty_server(port, memory)
-  add_boards_t_and_o(port)
-  fill_memory(port, cards_each: 40)
-  var people = watch_bugs(port, 25), mover = Attendee(port)
+pub fn stall_briefly(memory: Str) {
+  server = start_empty_server(memory)
+  add_boards_t_and_o()
+  fill_memory(cards_each: 40)
+  var people = watch_bugs(25), mover = Attendee()
   for i, edit person in people {
     person.send("WATCH t")
     _ = tasks.sleep(100ms)
@@ -56,15 +53,15 @@ pub fn stall_briefly(port: net.Port, memory: Str) {
   })
 
   people.clear()
-  ensure_recovery(port)
+  ensure_recovery()
   stop_server(server)
 }
 
-pub fn read_over_slow_links(port: net.Port, memory: Str) {
-  server = start_empty_server(port, memory)
-  add_boards_t_and_o(port)
-  fill_memory(port, cards_each: 40)
-  var people = watch_bugs(port, crowd_size)
+pub fn read_over_slow_links(memory: Str) {
+  server = start_empty_server(memory)
+  add_boards_t_and_o()
+  fill_memory(cards_each: 40)
+  var people = watch_bugs(crowd_size)
   _ = tasks.all(
     () => tasks.each(edit people, (i, person) => {
       _ = tasks.sleep(10s * i / crowd_size)
@@ -72,7 +69,7 @@ pub fn read_over_slow_links(port: net.Port, memory: Str) {
       ensure_view(person.ask("WATCH t"))
     }),
     () => {
-      var mover = Attendee(port)
+      var mover = Attendee()
       for card in 1..=100 {
         mover.drag(card)
         _ = tasks.sleep(250ms)
@@ -81,6 +78,6 @@ pub fn read_over_slow_links(port: net.Port, memory: Str) {
   )
 
   people.clear()
-  ensure_recovery(port)
+  ensure_recovery()
   stop_server(server)
 }
