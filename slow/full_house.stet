@@ -1,10 +1,11 @@
 // With memory full, nearly every client that the server takes stalls on the largest board.
 import tasks
 import /test/helpers/attendee { Attendee, slowest_pause }
-import /test/helpers/server { converse, ensure, fill_memory, start_empty_server, stop_server }
-import /test/helpers/slow_viewers { add_boards_t_and_o, ensure_recovery, ensure_view }
+import /test/helpers/boards { add_largest_and_small_boards, fill_memory }
+import /test/helpers/server { converse, ensure, start_empty_server, stop_server }
+import /test/helpers/slow_viewers { ensure_recovery, ensure_view }
 
-const crowd_size = 500
+const client_count = 500
 const views_to_read = 10
 
 // This person's system takes megabytes at a time, so the server sees long gaps in their reading.
@@ -15,7 +16,7 @@ fn read_steadily(edit person: Attendee) {
 }
 
 fn stall_everyone() {
-  var crowd = List.filled_by(crowd_size, _ => Attendee.with_buffer(4_096))
+  var crowd = List.filled_by(client_count, _ => Attendee.with_buffer(4_096))
   for edit client in crowd { client.send(List.filled(1_000, "WATCH t").join("\n")) }
 
   _ = tasks.sleep(5s)
@@ -28,7 +29,7 @@ fn stall_everyone() {
 
 fn main() {
   server = start_empty_server("256M")
-  add_boards_t_and_o()
+  add_largest_and_small_boards()
   fill_memory(cards_each: 40)
   var steady = Attendee.with_buffer(4 << 20)
   steady.send(List.filled(views_to_read, "WATCH t").join("\n"))

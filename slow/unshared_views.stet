@@ -2,10 +2,9 @@
 // with the newest version. They fill the memory, which has to come back once they've caught up.
 import tasks
 import /test/helpers/attendee { Attendee }
-import /test/helpers/server {
-  add_board, converse, count, ensure, fill_memory, start_empty_server, stop_server,
-}
-import /test/helpers/slow_viewers { add_boards_t_and_o, ensure_recovery, ensure_view }
+import /test/helpers/boards { add_board, add_largest_and_small_boards, fill_memory }
+import /test/helpers/server { converse, ensure, ensure_accepted, start_empty_server, stop_server }
+import /test/helpers/slow_viewers { ensure_recovery, ensure_view }
 
 const card_count = 1_100
 const blocker_count = 32
@@ -14,13 +13,13 @@ fn add_blocked_board() {
   add_board("u", card_count)
   for blocker in 1..=blocker_count {
     blocks = List.filled_by(card_count - blocker_count, i => "BLOCK u {card_count - i} {blocker}")
-    ensure(count(converse(blocks), "OK") == blocks.size, "the blockers fit")
+    ensure_accepted(blocks, "the blockers fit")
   }
 }
 
 fn main() {
   server = start_empty_server("128M")
-  add_boards_t_and_o()
+  add_largest_and_small_boards()
   add_blocked_board()
   fill_memory()
 

@@ -1,6 +1,6 @@
 // Reorders the largest board's columns during a meeting, on a built server whose memory is full.
-import ./helpers/attendee { add_largest_board, crowd_size, hold_meeting, least_memory, together }
-import ./helpers/server { ensure, fill_memory, start_server, stop_server }
+import ./helpers/meetings { crowd_size, hold_meeting, on_full_server, together }
+import ./helpers/server { ensure }
 
 // Each of these changes renumbers the column of every card.
 fn reorder_while_everyone_drags() {
@@ -15,10 +15,4 @@ fn reorder_while_everyone_drags() {
   ensure(confirmed > 0, "changes work when memory is full")
 }
 
-fn main() {
-  server = start_server(memory: least_memory)
-  add_largest_board()
-  fill_memory()
-  reorder_while_everyone_drags()
-  stop_server(server)
-}
+fn main() { on_full_server(reorder_while_everyone_drags) }

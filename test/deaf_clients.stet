@@ -1,8 +1,8 @@
 // Clients ask for view after view and read none, on a built server whose memory is full.
 import tasks
-import ./helpers/attendee { Attendee, least_memory }
-import ./helpers/server { add_board, ensure, fill_memory, start_empty_server, stop_server }
-import ./helpers/slow_viewers { add_boards_t_and_o }
+import ./helpers/attendee { Attendee }
+import ./helpers/boards { add_board, add_largest_and_small_boards, fill_memory }
+import ./helpers/server { ensure, least_memory, start_empty_server, stop_server }
 
 fn watch_o(take person: Attendee) -> Attendee {
   ensure(person.ask("WATCH o").starts_with("OK "), "everyone is let in")
@@ -18,7 +18,7 @@ fn ensure_answered(reply: Str) {
 
 fn main() {
   server = start_empty_server(least_memory)
-  add_boards_t_and_o()
+  add_largest_and_small_boards()
   add_board("u", 150)
   fill_memory()
 

@@ -1,17 +1,15 @@
 // However the boards are shaped, and whoever changes them, the data folder stays in proportion.
 import random
 import tasks
+import ./helpers/boards { add_board, add_largest_board, add_largest_card, max_cards }
 import ./helpers/folder { peak_size_during }
-import ./helpers/server {
-  add_board, add_largest_card, converse, count, ensure, start_empty_server, stop_server,
-}
+import ./helpers/server { converse, count, ensure, start_empty_server, stop_server }
 
-const card_count = 2_000
 const change_count = 320
 
 // None of these adds to its board.
 fn draw_change(edit rng: random.Rng) -> Text {
-  card = 1 + rng.below(card_count - 1)
+  card = 1 + rng.below(max_cards - 1)
   match rng.below(6) {
     0 => "MOVE t {card} doing"
     1 => "SWAP t {card} {card + 1}"
@@ -31,8 +29,8 @@ fn add_other_boards(edit rng: random.Rng, round: Int) -> Int {
 
 fn main() {
   server = start_empty_server("8G")
-  add_board("t", card_count)
-  var rng = random.new(1), all_cards = card_count
+  add_largest_board()
+  var rng = random.new(1), all_cards = max_cards
   for round, clients in [1, 8, 160, 2] {
     all_cards += add_other_boards(edit rng, round)
     changes = List.filled_by(clients, _ => {

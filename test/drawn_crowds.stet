@@ -2,9 +2,11 @@
 // and their replies, and the server is none the worse once the crowd has gone.
 import random
 import tasks
-import ./helpers/attendee { Attendee, hold_meeting, least_memory, together }
-import ./helpers/server { converse, ensure, fill_memory, start_empty_server, stop_server }
-import ./helpers/slow_viewers { add_boards_t_and_o, ensure_recovery }
+import ./helpers/attendee { Attendee }
+import ./helpers/boards { add_largest_and_small_boards, fill_memory }
+import ./helpers/meetings { hold_meeting, together }
+import ./helpers/server { converse, ensure, least_memory, start_empty_server, stop_server }
+import ./helpers/slow_viewers { ensure_recovery }
 
 const team_size = 8
 const steps_each = 8
@@ -87,7 +89,7 @@ fn meet_in_a_crowd(seed: Int) -> Int {
 
 fn main() {
   server = start_empty_server(least_memory)
-  add_boards_t_and_o()
+  add_largest_and_small_boards()
   for seed in 1..=2 {
     ensure(meet_in_a_crowd(seed) == 0, "a crowd doesn't use up the memory that's to spare")
     ensure(converse(["CREATE b{seed} todo done"]) == ["OK revision=0"], "there's room again")

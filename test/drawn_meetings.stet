@@ -1,8 +1,7 @@
 // Holds meetings of many shapes, on a built server that has the least memory and has filled it.
 import random
 import tasks
-import ./helpers/attendee { add_largest_board, hold_meeting, least_memory, together }
-import ./helpers/server { fill_memory, start_server, stop_server }
+import ./helpers/meetings { hold_meeting, on_full_server, together }
 
 data Plan { arrival: Duration, reading: Duration, drags: List<Int> }
 
@@ -27,9 +26,7 @@ fn hold_drawn_meeting(seed: Int) {
 }
 
 fn main() {
-  server = start_server(memory: least_memory)
-  add_largest_board()
-  fill_memory()
-  for seed in 1..=4 { hold_drawn_meeting(seed) }
-  stop_server(server)
+  on_full_server(() => {
+    for seed in 1..=4 { hold_drawn_meeting(seed) }
+  })
 }

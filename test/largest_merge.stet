@@ -1,7 +1,8 @@
 // Merges the largest column into another while a crowd watches, on a built server with memory full.
 import server/listener
-import ./helpers/attendee { add_largest_board, crowd_size, least_memory }
-import ./helpers/server { connect, converse, ensure, fill_memory, start_server, stop_server }
+import ./helpers/boards { add_largest_board, fill_memory }
+import ./helpers/meetings { crowd_size }
+import ./helpers/server { connect, converse, ensure, least_memory, start_server, stop_server }
 
 fn read_lines(edit connection: listener.Connection, count: Size) -> List<Text> {
   List.filled_by(count, _ => connection.read_line(4_096).utf8_lossy())

@@ -1,5 +1,6 @@
 // With memory to spare, someone may pause for longer than a shortage would allow.
-import ./helpers/attendee { Attendee, add_largest_board }
+import ./helpers/attendee { Attendee }
+import ./helpers/boards { add_largest_board }
 import ./helpers/server { ensure, start_empty_server, stop_server }
 
 fn main() {

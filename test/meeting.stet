@@ -1,7 +1,8 @@
 // Holds meetings on the largest board, on a built server whose memory is full.
 import tasks
-import ./helpers/attendee { add_largest_board, crowd_size, hold_meeting, least_memory }
-import ./helpers/server { ensure, fill_memory, start_server, stop_server }
+import ./helpers/boards { add_largest_board, fill_memory }
+import ./helpers/meetings { crowd_size, hold_meeting }
+import ./helpers/server { ensure, least_memory, start_server, stop_server }
 
 fn drag_at_once() {
   confirmed = hold_meeting(crowd_size, people => tasks.each(edit people, (i, person) => {

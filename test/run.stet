@@ -3,10 +3,8 @@
 import net
 import tasks
 import server/listener
-import ./helpers/server {
-  add_largest_card, connect, converse, count, ensure, fill_memory, kill_server, start_server,
-  stop_server,
-}
+import ./helpers/boards { add_largest_card, fill_memory }
+import ./helpers/server { connect, converse, count, ensure, kill_server, start_server, stop_server }
 
 const card_count = 2_000
 const crowd_size = 40

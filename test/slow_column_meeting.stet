@@ -1,6 +1,7 @@
 // Moves a column in a meeting of people who read about 1 MB a second, with no other boards.
-import ./helpers/attendee { add_largest_board, crowd_size, hold_meeting, least_memory, together }
-import ./helpers/server { ensure, start_empty_server, stop_server }
+import ./helpers/boards { add_largest_board }
+import ./helpers/meetings { crowd_size, hold_meeting, together }
+import ./helpers/server { ensure, least_memory, start_empty_server, stop_server }
 
 fn move_a_column_while_everyone_drags() {
   confirmed = hold_meeting(crowd_size, people => {

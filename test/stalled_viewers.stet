@@ -1,12 +1,12 @@
 // Viewers of the largest board stop reading, on a built server whose memory isn't full of cards.
 import tasks
-import ./helpers/attendee { Attendee, least_memory }
-import ./helpers/server { converse, ensure, start_empty_server, stop_server }
-import ./helpers/slow_viewers { add_boards_t_and_o }
+import ./helpers/attendee { Attendee }
+import ./helpers/boards { add_largest_and_small_boards }
+import ./helpers/server { converse, ensure, least_memory, start_empty_server, stop_server }
 
 fn main() {
   server = start_empty_server(least_memory)
-  add_boards_t_and_o()
+  add_largest_and_small_boards()
   var stalled = List.filled_by(11, _ => Attendee()), mover = Attendee()
   for i, edit person in stalled {
     person.send("WATCH t")

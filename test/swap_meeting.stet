@@ -1,7 +1,7 @@
 // Has a crowd swap the largest board's cards, on a built server whose memory is full.
 import tasks
-import ./helpers/attendee { add_largest_board, crowd_size, hold_meeting, least_memory }
-import ./helpers/server { ensure, fill_memory, start_server, stop_server }
+import ./helpers/meetings { crowd_size, hold_meeting, on_full_server }
+import ./helpers/server { ensure }
 
 // They all want the card that starts at the bottom.
 fn swap_at_once() {
@@ -13,10 +13,4 @@ fn swap_at_once() {
   ensure(confirmed == crowd_size, "swaps work when memory is full")
 }
 
-fn main() {
-  server = start_server(memory: least_memory)
-  add_largest_board()
-  fill_memory()
-  swap_at_once()
-  stop_server(server)
-}
+fn main() { on_full_server(swap_at_once) }

@@ -3,10 +3,8 @@ import net
 import sockets { Sockets }
 import tasks
 import server/listener
-import ./server { add_board, connect, ensure, port }
+import ./server { connect, ensure, port }
 
-pub const crowd_size = 55
-pub const least_memory = "32M"   // README.md gives this.
 pub const slowest_pause = 548ms  // With the largest cards, that's reading at 100 KB a second.
 
 pub type Attendee {
@@ -15,8 +13,8 @@ pub type Attendee {
   pub readonly screen: List<Int> = [],  // The cards' numbers, from the top.
   pub readonly revision: Int = 0,       // The one that the screen shows.
   pub readonly is_in: Bool = false,
-  confirmed: Int = 0,        // How many of their changes got OK.
-  pub pause: Duration = 0s,  // How long they rest after every 100 lines of an update.
+  pub readonly confirmed: Int = 0,  // How many of their changes got OK.
+  pub pause: Duration = 0s,         // How long they rest after every 100 lines of an update.
 }
 
 pub fn Attendee.new() -> Attendee { Attendee.on(connect()) }
@@ -118,52 +116,4 @@ fn Attendee.read_line(edit self) -> Text { @connection.read_line(4_096).utf8_los
 fn number(word: Str) -> Int {
   (first, second) = word.cut('=')
   (second else first).to_int() else panic("not a number")
-}
-
-// ## Meetings
-
-pub fn add_largest_board() { add_board("t", 2_000) }
-
-fn newcomer() -> Attendee {
-  var person = Attendee()
-  person.watch()
-  ensure(person.is_in, "there's room between meetings")
-  person
-}
-
-shared port Busy = Countdown { finish, is_anyone }
-type Countdown { left: Int }
-
-fn Countdown.finish(edit self) { @left -= 1 }
-
-fn Countdown.is_anyone(self) -> Bool { @left > 0 }
-
-// Everyone acts at once, and then keeps reading until the others are done.
-pub fn together(edit people: List<Attendee>, act: concurrent fn(Int, edit Attendee)) {
-  with Busy = Countdown { left: people.size } {
-    tasks.each(edit people, (i, person) => {
-      act(i, edit person)
-      Busy.finish()
-      while person.is_in and Busy.is_anyone() and tasks.sleep(200ms) is :woke { person.catch_up() }
-    })
-  }
-}
-
-// Returns how many changes were confirmed.
-pub fn hold_meeting(size: Int, run: fn(edit List<Attendee>)) -> Int {
-  first_revision = newcomer().revision
-  var people = List.filled_by(size, _ => Attendee())
-  run(edit people)
-
-  people.retain(person => person.is_in)
-  for edit person in people { person.catch_up() }
-  screens = people.map(person => person.screen)
-  confirmed = people.sum(person => person.confirmed)
-  people.clear()
-  _ = tasks.sleep(200ms)
-
-  late = newcomer()
-  ensure(late.revision == first_revision + confirmed, "just the confirmed changes were saved")
-  ensure(screens.all(screen => screen == late.screen), "everyone keeps their view")
-  confirmed
 }

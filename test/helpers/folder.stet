@@ -1,10 +1,8 @@
 // Measures the data folder while boards change.
 import io
 import tasks
-import ./attendee { add_largest_board }
-import ./server {
-  converse, ensure, fill_memory, kill_server, start_empty_server, start_server, stop_server,
-}
+import ./boards { add_largest_board, fill_memory }
+import ./server { converse, ensure, kill_server, start_empty_server, start_server, stop_server }
 
 // Returns the most bytes that the folder held while `work` ran.
 pub fn peak_size_during<E>(work: fn() fails E) -> Int {

@@ -4,8 +4,9 @@ import exec
 import io
 import net
 import settings
-import tasks
 import server/listener
+
+pub const least_memory = "32M"  // README.md gives this.
 
 pub fn port() -> net.Port {
   given = settings.port("PORT") catch _ { panic("PORT isn't a port") }
@@ -59,34 +60,14 @@ pub fn converse(requests: [Text]) -> List<Text> {
   lines
 }
 
+pub fn ensure_accepted(requests: [Text], rule: Str) {
+  ensure(count(converse(requests), "OK") == requests.size, rule)
+}
+
 pub fn count(lines: [Text], prefix: Str) -> Int { lines.count(line => line.starts_with(prefix)) }
 
 pub fn ensure(holds: Bool, rule: Str) {
   if holds { return }
   Console.print("it's not true that {rule}")
   panic("a check failed")
-}
-
-pub fn add_largest_card(board: Str) -> Text {
-  labels = List.filled_by(8, i => "{i}".repeat(32)).join(",")
-  "ADD {board} todo {labels} {"x".repeat(256)}"
-}
-
-// Its cards are the largest that there can be, and are all in todo.
-pub fn add_board(board: Str, card_count: Size) {
-  requests = ["CREATE {board} todo doing done"] + List.filled(card_count, add_largest_card(board))
-  ensure(count(converse(requests), "OK") == requests.size, "the board fits")
-}
-
-// Other teams add small boards, until there's no memory for more.
-pub fn fill_memory(cards_each: Size = 20) {
-  _ = tasks.map_index(8, team => {
-    for number in 0..1_000 {
-      board = "m{team}-{number}"
-      requests = ["CREATE {board} todo done"] + List.filled(cards_each, add_largest_card(board))
-      if converse(requests).has("ERR unsaved") { return }
-    }
-
-    panic("the memory never filled")
-  })
 }

@@ -1,12 +1,9 @@
 // People who are slow to read the largest board, or never do, while its cards move.
 import tasks
-import ./attendee { Attendee, add_largest_board, crowd_size, slowest_pause }
-import ./server { add_board, converse, ensure, fill_memory, start_empty_server, stop_server }
-
-pub fn add_boards_t_and_o() {
-  add_largest_board()
-  add_board("o", 3)
-}
+import ./attendee { Attendee, slowest_pause }
+import ./boards { add_largest_and_small_boards, fill_memory }
+import ./meetings { crowd_size }
+import ./server { converse, ensure, start_empty_server, stop_server }
 
 // These people are let in with an empty view, so nothing can turn them away from a larger one.
 fn watch_bugs(size: Size) -> List<Attendee> {
@@ -39,7 +36,7 @@ pub fn ensure_recovery() {
 
 pub fn stall_briefly(memory: Str) {
   server = start_empty_server(memory)
-  add_boards_t_and_o()
+  add_largest_and_small_boards()
   fill_memory(cards_each: 40)
   var people = watch_bugs(25), mover = Attendee()
   for i, edit person in people {
@@ -59,7 +56,7 @@ pub fn stall_briefly(memory: Str) {
 
 pub fn read_over_slow_links(memory: Str) {
   server = start_empty_server(memory)
-  add_boards_t_and_o()
+  add_largest_and_small_boards()
   fill_memory(cards_each: 40)
   var people = watch_bugs(crowd_size)
   _ = tasks.all(
