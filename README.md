@@ -253,8 +253,8 @@ run out.
 - The longest line, the time limits for a line, a silent client and a stuck viewer, and each `BYE`.
 
 The tests compare the server with a plain model, on one board and on two, and run it with racing clients
-and simulated faults. test/run.stet runs the built server with the largest board, and fills it with
-clients and with cards. The other scripts in test/ hold meetings on it, stall its viewers and measure its
+and simulated faults. The scripts in test/ run the built server with the largest board, and fill it with
+clients and with cards. They also hold meetings on it, stall its viewers and measure its
 data folder, at 32 to 256 MB. The compiler checks that boards which earlier releases saved can be read.
 
 The scripts in slow/ take minutes, so the gate leaves them out. Run one in an empty folder, as in
