@@ -1,6 +1,29 @@
 import ./board { Column }
-import ./helpers { busy_board, layout, send, state_after, team_board }
+import ./helpers { busy_board, expect_accepted, send, state_after, team_board }
 import ./protocol
+
+// Draws board t's columns with their cards, as in "todo 2 1 | doing:3 | done 3".
+fn layout(state: State) -> Text {
+  board = state.board("t")
+  List
+    .filled_by(board.columns.size, at => {
+      column = board.columns[at]
+      heading = if column.limit is some(limit) { "{column.name}:{limit}" } else { "{column.name}" }
+      ids = board.cards.filter(card => card.column == at).map(card => " {Int(card.id)}")
+      heading + ids.join("")
+    })
+    .join(" | ")
+}
+
+fn layout_after(board: [Str], lines: [Str]) -> Text { layout(state_after(board + lines)) }
+
+// Each refusal is a request, and what follows "ERR " in its reply.
+fn expect_refusals(state: State, refusals: [(Str, Str)]) {
+  var draft = copy state
+  for (line, reason) in refusals { expect send(edit draft, line) == "ERR {reason}" }
+}
+
+// ## Cards
 
 test "a new card goes to the bottom of its column, if there's room" {
   var state = state_after(["CREATE t todo doing:1 done"])
@@ -11,8 +34,7 @@ test "a new card goes to the bottom of its column, if there's room" {
 }
 
 test "a card that can't be added is told why" {
-  var state = state_after(["CREATE t todo done"])
-  for (line, reason) in [
+  expect_refusals(state_after(["CREATE t todo done"]), [
     ("ADD", "bad"),
     ("ADD t todo -", "bad"),
     ("ADD t todo -  ", "bad"),
@@ -22,9 +44,7 @@ test "a card that can't be added is told why" {
     ("ADD t todo a,b,c,d,e,f,g,h,i Plan", "quota"),
     ("ADD t later - Plan", "no_column"),
     ("ADD u todo - Plan", "no_board"),
-  ] {
-    expect send(edit state, line) == "ERR {reason}"
-  }
+  ])
 }
 
 test "a name has up to 32 letters, digits, underscores and hyphens, but no hyphen first" {
@@ -73,13 +93,13 @@ test "a card's title and labels can be changed" {
   card = state.board("t").cards[0]
   expect card.title == "Plan  again" and card.labels == ["ui", "ops"]
 
-  for label in 3..=8 {
-    expect send(edit state, "LABEL t 1 {label}").starts_with("OK")
-  }
+  for label in 3..=8 { expect_accepted(edit state, ["LABEL t 1 {label}"]) }
 
-  expect send(edit state, "LABEL t 1 9") == "ERR quota"
-  expect send(edit state, "TITLE t 1") == "ERR bad"
-  expect send(edit state, "TITLE t 2 Plan") == "ERR no_card"
+  expect_refusals(state, [
+    ("LABEL t 1 9", "quota"),
+    ("TITLE t 1", "bad"),
+    ("TITLE t 2 Plan", "no_card"),
+  ])
 }
 
 test "a limit can be changed, but not to less than the column holds" {
@@ -88,7 +108,7 @@ test "a limit can be changed, but not to less than the column holds" {
   expect send(edit state, "LIMIT t todo 2") == "OK revision=3"
   expect send(edit state, "ADD t todo - C") == "ERR full"
   expect send(edit state, "LIMIT t todo -") == "OK revision=4"
-  expect send(edit state, "ADD t todo - C").starts_with("OK")
+  expect_accepted(edit state, ["ADD t todo - C"])
   expect send(edit state, "LIMIT t done 0") == "OK revision=6"
   expect send(edit state, "MOVE t 1 done").starts_with("ERR full")
 }
@@ -99,66 +119,80 @@ test "a removed card blocks nothing, and its number isn't used again" {
   expect send(edit state, "REMOVE t 2") == "ERR no_card"
   expect send(edit state, "ADD t todo - C") == "OK card=3 column=todo position=1 revision=5"
   expect send(edit state, "BLOCK t 3 1") == "OK revision=6"
-  expect send(edit state, "MOVE t 1 done").starts_with("OK")
-  expect layout(state) == "3 | 1"
+  expect_accepted(edit state, ["MOVE t 1 done"])
+  expect layout(state) == "todo 3 | done 1"
 }
 
 // ## Moves
 
-// Its layout is "1 2 3 4 | 5 6 |", at revision 6, and the middle column is full.
-fn morning_board() -> State {
-  var state = state_after(["CREATE t todo doing:2 done"])
-  for column in ["todo", "todo", "todo", "todo", "doing", "doing"] {
-    _ = send(edit state, "ADD t {column} - Task")
-  }
-
-  state
-}
-
-fn layout_after(lines: [Str]) -> Text {
-  var state = morning_board()
-  for line in lines { expect send(edit state, line).starts_with("OK") }
-  layout(state)
-}
+// It's "todo 1 2 3 4 | doing:2 5 6 | done", at revision 6, so the middle column is full.
+const morning_board: List<Str> = [
+  "CREATE t todo doing:2 done",
+  "ADD t todo - a",
+  "ADD t todo - b",
+  "ADD t todo - c",
+  "ADD t todo - d",
+  "ADD t doing - e",
+  "ADD t doing - f",
+]
 
 test "a card lands between its neighbors" {
-  expect layout_after(["MOVE t 5 todo after=2 before=3"]) == "1 2 5 3 4 | 6 |"
-  expect layout_after(["MOVE t 1 todo before=4 after=3"]) == "2 3 1 4 | 5 6 |"
-  expect layout_after(["MOVE t 4 todo before=1"]) == "4 1 2 3 | 5 6 |"
-  expect layout_after(["MOVE t 1 todo after=4"]) == "2 3 4 1 | 5 6 |"
-  expect layout_after(["MOVE t 6 todo"]) == "1 2 3 4 6 | 5 |"
-  expect layout_after(["MOVE t 6 done"]) == "1 2 3 4 | 5 | 6"
+  expect layout_after(morning_board, ["MOVE t 5 todo after=2 before=3"])
+    == "todo 1 2 5 3 4 | doing:2 6 | done"
+  expect layout_after(morning_board, ["MOVE t 1 todo before=4 after=3"])
+    == "todo 2 3 1 4 | doing:2 5 6 | done"
+  expect layout_after(morning_board, ["MOVE t 4 todo before=1"])
+    == "todo 4 1 2 3 | doing:2 5 6 | done"
+  expect layout_after(morning_board, ["MOVE t 1 todo after=4"])
+    == "todo 2 3 4 1 | doing:2 5 6 | done"
+  expect layout_after(morning_board, ["MOVE t 6 todo"]) == "todo 1 2 3 4 6 | doing:2 5 | done"
+  expect layout_after(morning_board, ["MOVE t 6 done"]) == "todo 1 2 3 4 | doing:2 5 | done 6"
 }
 
 test "with hidden cards in the gap, it lands right below the upper neighbor" {
-  expect layout_after(["MOVE t 5 todo after=1 before=4"]) == "1 5 2 3 4 | 6 |"
+  expect layout_after(morning_board, ["MOVE t 5 todo after=1 before=4"])
+    == "todo 1 5 2 3 4 | doing:2 6 | done"
 }
 
 test "a neighbor that isn't in the column is ignored" {
-  expect layout_after(["MOVE t 1 todo after=5 before=4"]) == "2 3 1 4 | 5 6 |"
-  expect layout_after(["MOVE t 4 todo after=1 before=99"]) == "1 4 2 3 | 5 6 |"
-  expect layout_after(["MOVE t 1 todo after=1 before=3"]) == "2 1 3 4 | 5 6 |"
+  expect layout_after(morning_board, ["MOVE t 1 todo after=5 before=4"])
+    == "todo 2 3 1 4 | doing:2 5 6 | done"
+  expect layout_after(morning_board, ["MOVE t 4 todo after=1 before=99"])
+    == "todo 1 4 2 3 | doing:2 5 6 | done"
+  expect layout_after(morning_board, ["MOVE t 1 todo after=1 before=3"])
+    == "todo 2 1 3 4 | doing:2 5 6 | done"
 }
 
 test "with no neighbor left, a card that was dropped at the top goes there, and others go last" {
-  expect layout_after(["MOVE t 3 todo before=5"]) == "3 1 2 4 | 5 6 |"
-  expect layout_after(["MOVE t 3 todo after=5"]) == "1 2 4 3 | 5 6 |"
-  expect layout_after(["MOVE t 3 todo after=5 before=6"]) == "1 2 4 3 | 5 6 |"
+  expect layout_after(morning_board, ["MOVE t 3 todo before=5"])
+    == "todo 3 1 2 4 | doing:2 5 6 | done"
+  expect layout_after(morning_board, ["MOVE t 3 todo after=5"])
+    == "todo 1 2 4 3 | doing:2 5 6 | done"
+  expect layout_after(morning_board, ["MOVE t 3 todo after=5 before=6"])
+    == "todo 1 2 4 3 | doing:2 5 6 | done"
 }
 
 test "when one neighbor has been dragged away, the card stays with the other" {
-  expect layout_after(["MOVE t 3 todo before=1", "MOVE t 5 todo after=3 before=4 seen=6"])
-    == "3 1 2 5 4 | 6 |"
-  expect layout_after(["MOVE t 2 todo after=4", "MOVE t 5 todo after=1 before=2 seen=6"])
-    == "1 5 3 4 2 | 6 |"
+  expect layout_after(morning_board, [
+    "MOVE t 3 todo before=1",
+    "MOVE t 5 todo after=3 before=4 seen=6",
+  ]) == "todo 3 1 2 5 4 | doing:2 6 | done"
+  expect layout_after(morning_board, [
+    "MOVE t 2 todo after=4",
+    "MOVE t 5 todo after=1 before=2 seen=6",
+  ]) == "todo 1 5 3 4 2 | doing:2 6 | done"
 }
 
 test "when the neighbors have crossed, the card stays with the one that was still" {
   seen = each("", " seen=6")
-  expect layout_after(["MOVE t 2 todo after=4", "MOVE t 5 todo after=2 before=3{seen}"])
-    == "1 5 3 4 2 | 6 |"
-  expect layout_after(["MOVE t 3 todo before=1", "MOVE t 5 todo after=2 before=3{seen}"])
-    == "3 1 2 5 4 | 6 |"
+  expect layout_after(morning_board, [
+    "MOVE t 2 todo after=4",
+    "MOVE t 5 todo after=2 before=3{seen}",
+  ]) == "todo 1 5 3 4 2 | doing:2 6 | done"
+  expect layout_after(morning_board, [
+    "MOVE t 3 todo before=1",
+    "MOVE t 5 todo after=2 before=3{seen}",
+  ]) == "todo 3 1 2 5 4 | doing:2 6 | done"
 }
 
 // Returns the last reply. Cards 1 to 9 start in todo, at revision 9.
@@ -206,14 +240,14 @@ test "a card lands between two neighbors that have both been moved, if they're s
 }
 
 test "two cards that are dropped into one gap both land in it" {
-  expect layout_after([
+  expect layout_after(morning_board, [
     "MOVE t 5 todo after=1 before=2 seen=6",
     "MOVE t 6 todo after=1 before=2 seen=6",
-  ]) == "1 6 5 2 3 4 | |"
+  ]) == "todo 1 6 5 2 3 4 | doing:2 | done"
 }
 
 test "a move is stale only if its own card was moved since, or its revision is yet to come" {
-  var state = morning_board()
+  var state = state_after(morning_board)
   expect send(edit state, "MOVE t 1 done seen=6") == "OK card=1 column=done position=0 revision=7"
   expect send(edit state, "MOVE t 1 todo seen=6")
     == "ERR stale card=1 column=done position=0 revision=7"
@@ -224,7 +258,7 @@ test "a move is stale only if its own card was moved since, or its revision is y
 }
 
 test "a full column can be reordered, but takes no more cards until one leaves" {
-  var state = morning_board()
+  var state = state_after(morning_board)
   expect send(edit state, "MOVE t 3 doing") == "ERR full card=3 column=todo position=2 revision=6"
   expect send(edit state, "MOVE t 6 doing before=5")
     == "OK card=6 column=doing position=0 revision=7"
@@ -233,7 +267,7 @@ test "a full column can be reordered, but takes no more cards until one leaves" 
 }
 
 test "a move with several things wrong gets the first of stale, blocked, needed and full" {
-  var state = state_after([
+  state = state_after([
     "CREATE t todo:2 done:2",
     "ADD t todo - A",
     "ADD t todo - B",
@@ -242,40 +276,40 @@ test "a move with several things wrong gets the first of stale, blocked, needed 
     "BLOCK t 1 2",
     "BLOCK t 4 3",
   ])
-  for (move, reason) in [
-    ("1 done seen=0", "stale"),
-    ("3 todo seen=0", "stale"),
-    ("1 done", "blocked"),
-    ("3 todo", "needed"),
-    ("2 done", "full"),
-  ] {
-    expect send(edit state, "MOVE t {move}").starts_with("ERR {reason} ")
-  }
+  expect_refusals(state, [
+    ("MOVE t 1 done seen=0", "stale card=1 column=todo position=0 revision=6"),
+    ("MOVE t 3 todo seen=0", "stale card=3 column=done position=0 revision=6"),
+    ("MOVE t 1 done", "blocked card=1 column=todo position=0 revision=6"),
+    ("MOVE t 3 todo", "needed card=3 column=done position=0 revision=6"),
+    ("MOVE t 2 done", "full card=2 column=todo position=1 revision=6"),
+  ])
 }
 
 test "a move that makes no sense is told why" {
-  var state = morning_board()
-  expect send(edit state, "MOVE t 6 later")
-    == "ERR no_column card=6 column=doing position=1 revision=6"
-  expect send(edit state, "MOVE t 7 todo") == "ERR no_card"
-  expect send(edit state, "MOVE t 1 todo seen={1 << 60}") == "ERR bad"
-  rest =
-    each("", "x todo", "1", "1 todo 2", "1 todo after=", "1 todo after=2 after=3", "1 todo by=2")
-  expect send(edit state, "MOVE t {rest}") == "ERR bad"
+  expect_refusals(state_after(morning_board), [
+    ("MOVE t 6 later", "no_column card=6 column=doing position=1 revision=6"),
+    ("MOVE t 7 todo", "no_card"),
+    ("MOVE t 1 todo seen={1 << 60}", "bad"),
+    ("MOVE t ", "bad"),
+    ("MOVE t x todo", "bad"),
+    ("MOVE t 1", "bad"),
+    ("MOVE t 1 todo 2", "bad"),
+    ("MOVE t 1 todo after=", "bad"),
+    ("MOVE t 1 todo after=2 after=3", "bad"),
+    ("MOVE t 1 todo by=2", "bad"),
+  ])
 }
 
 // ## Blockers
 
 test "a card can be worked on, but not finished, until all its blockers are finished" {
-  var state = morning_board()
+  var state = state_after(morning_board)
   expect send(edit state, "BLOCK t 5 1") == "OK revision=7"
   expect send(edit state, "BLOCK t 5 2") == "OK revision=8"
-  expect send(edit state, "MOVE t 5 todo").starts_with("OK")
-  expect send(edit state, "MOVE t 1 done").starts_with("OK")
+  expect_accepted(edit state, ["MOVE t 5 todo", "MOVE t 1 done"])
   expect send(edit state, "MOVE t 5 done")
     == "ERR blocked card=5 column=todo position=3 revision=10"
-  expect send(edit state, each("MOVE t 2 done", "UNBLOCK t 5 2")).starts_with("OK")
-  expect send(edit state, "MOVE t 5 done").starts_with("OK")
+  expect_accepted(edit state, [each("MOVE t 2 done", "UNBLOCK t 5 2"), "MOVE t 5 done"])
 }
 
 test "a finished card never gains an unfinished blocker" {
@@ -284,30 +318,27 @@ test "a finished card never gains an unfinished blocker" {
   expect send(edit state, "BLOCK t 1 3") == "ERR blocked"
   expect send(edit state, "BLOCK t 1 2") == "OK revision=4"
   expect send(edit state, "MOVE t 2 todo") == "ERR needed card=2 column=done position=1 revision=4"
-  for line in ["MOVE t 2 done before=1", "MOVE t 1 todo", "MOVE t 2 todo"] {
-    expect send(edit state, line).starts_with("OK")
-  }
+  expect_accepted(edit state, ["MOVE t 2 done before=1", "MOVE t 1 todo", "MOVE t 2 todo"])
 }
 
 test "cards can share a blocker, but can't block each other in a circle" {
-  var state = morning_board()
-  for pair in ["1 2", "1 3", "2 4", "3 4", "3 4"] {
-    expect send(edit state, "BLOCK t {pair}").starts_with("OK")
-  }
-
-  for pair in ["1 1", "2 1", "4 1"] { expect send(edit state, "BLOCK t {pair}") == "ERR cycle" }
-  for pair in ["1 7", "7 1"] { expect send(edit state, "BLOCK t {pair}") == "ERR no_card" }
+  links = ["BLOCK t 1 2", "BLOCK t 1 3", "BLOCK t 2 4", "BLOCK t 3 4", "BLOCK t 3 4"]
+  expect_refusals(state_after(morning_board + links), [
+    ("BLOCK t 1 1", "cycle"),
+    ("BLOCK t 2 1", "cycle"),
+    ("BLOCK t 4 1", "cycle"),
+    ("BLOCK t 1 7", "no_card"),
+    ("BLOCK t 7 1", "no_card"),
+  ])
 }
 
 test "a card has at most 32 blockers" {
   var state = state_after(["CREATE t todo done"])
   for _ in 0..34 { _ = send(edit state, "ADD t todo - Task") }
-  for blocker in 2..=33 {
-    expect send(edit state, "BLOCK t 1 {blocker}").starts_with("OK")
-  }
+  for blocker in 2..=33 { expect_accepted(edit state, ["BLOCK t 1 {blocker}"]) }
 
   expect send(edit state, "BLOCK t 1 34") == "ERR quota"
-  expect send(edit state, "BLOCK t 1 33").starts_with("OK")
+  expect_accepted(edit state, ["BLOCK t 1 33"])
 }
 
 // ## Swaps
@@ -315,9 +346,9 @@ test "a card has at most 32 blockers" {
 test "two cards trade places, even between two full columns" {
   var state = state_after(busy_board)
   expect send(edit state, "SWAP t 5 6 seen=7") == "OK card=5 column=review position=0 revision=8"
-  expect layout(state) == "1 2 3 | 4 6 | 5 | 7"
+  expect layout(state) == "todo 1 2 3 | doing:2 4 6 | review:1 5 | done 7"
   expect send(edit state, "SWAP t 2 1") == "OK card=2 column=todo position=0 revision=9"
-  expect layout(state) == "2 1 3 | 4 6 | 5 | 7"
+  expect layout(state) == "todo 2 1 3 | doing:2 4 6 | review:1 5 | done 7"
 }
 
 test "a swap is stale if either card was moved or added since, or its revision is yet to come" {
@@ -344,8 +375,8 @@ test "both cards of a swap count as moved, for `stale` and as neighbors" {
 }
 
 test "a card lands right below `after` if its neighbors have traded places" {
-  state = state_after(busy_board + ["SWAP t 1 2", "MOVE t 4 todo after=1 before=2 seen=7"])
-  expect layout(state) == "2 1 4 3 | 5 | 6 | 7"
+  expect layout_after(busy_board, ["SWAP t 1 2", "MOVE t 4 todo after=1 before=2 seen=7"])
+    == "todo 2 1 4 3 | doing:2 5 | review:1 6 | done 7"
 }
 
 test "a swap that makes no sense is told why" {
@@ -375,7 +406,7 @@ test "a swap can't leave a finished card with an unfinished blocker, whichever c
     ("1 7,8 7", "blocked"),
   )
   var state = state_after(busy_board + ["ADD t done - h"])
-  for link in links.split(',') { expect send(edit state, "BLOCK t {link}").starts_with("OK") }
+  for link in links.split(',') { expect_accepted(edit state, ["BLOCK t {link}"]) }
 
   for (cards, place) in [("1 7", "card=1 column=todo"), ("7 1", "card=7 column=done")] {
     location = "{place} position=0 revision={state.board("t").revision}"
@@ -387,35 +418,17 @@ test "a swap can't leave a finished card with an unfinished blocker, whichever c
 test "blockers don't stop a swap that leaves every finished card's blockers finished" {
   var state =
     state_after(busy_board + ["ADD t done - h", "BLOCK t 8 7", "BLOCK t 1 7", "BLOCK t 4 1"])
-  for cards in ["1 4", "7 8", "1 8"] { expect send(edit state, "SWAP t {cards}").starts_with("OK") }
-  expect layout(state) == "4 2 3 | 8 5 | 6 | 1 7"
+  expect_accepted(edit state, ["SWAP t 1 4", "SWAP t 7 8", "SWAP t 1 8"])
+  expect layout(state) == "todo 4 2 3 | doing:2 8 5 | review:1 6 | done 1 7"
 }
 
 // ## Columns
 
-// Draws board t's columns with their cards, as in "todo 2 1 | doing:3 | done 3".
-fn outline(state: State) -> Text {
-  board = state.board("t")
-  List
-    .filled_by(board.columns.size, at => {
-      column = board.columns[at]
-      heading = if column.limit is some(limit) { "{column.name}:{limit}" } else { "{column.name}" }
-      ids = board.cards.filter(card => card.column == at).map(card => " {Int(card.id)}")
-      heading + ids.join("")
-    })
-    .join(" | ")
-}
-
-fn outline_after(lines: [Str]) -> Text { outline(state_after(team_board + lines)) }
-
-fn expect_refusals(state: State, refusals: [(Str, Str)]) {
-  var draft = copy state
-  for (line, reason) in refusals { expect send(edit draft, line) == "ERR {reason}" }
-}
-
 test "a new column is empty, and goes just before the one that's named" {
-  expect outline_after(["ADDCOLUMN t qa before=todo"]) == "qa | todo 1 2 | doing:3 3 4 | done 5"
-  expect outline_after(["ADDCOLUMN t qa:0 before=done"]) == "todo 1 2 | doing:3 3 4 | qa:0 | done 5"
+  expect layout_after(team_board, ["ADDCOLUMN t qa before=todo"])
+    == "qa | todo 1 2 | doing:3 3 4 | done 5"
+  expect layout_after(team_board, ["ADDCOLUMN t qa:0 before=done"])
+    == "todo 1 2 | doing:3 3 4 | qa:0 | done 5"
 }
 
 test "a column that can't be added is told why" {
@@ -448,7 +461,7 @@ test "a board grows to 32 columns and no more" {
 }
 
 test "a renamed column keeps its place, limit and cards" {
-  expect outline_after(["RENAMECOLUMN t doing qa", "RENAMECOLUMN t done doing"])
+  expect layout_after(team_board, ["RENAMECOLUMN t doing qa", "RENAMECOLUMN t done doing"])
     == "todo 1 2 | qa:3 3 4 | doing 5"
 }
 
@@ -490,13 +503,15 @@ test "a move is stale if its column was added or renamed since, whatever has hap
 }
 
 test "a column goes just before another with its limit and cards, even if it's already there" {
-  expect outline_after(["MOVECOLUMN t todo before=doing"]) == "todo 1 2 | doing:3 3 4 | done 5"
-  expect outline_after(["MOVECOLUMN t todo before=done"]) == "doing:3 3 4 | todo 1 2 | done 5"
+  expect layout_after(team_board, ["MOVECOLUMN t todo before=doing"])
+    == "todo 1 2 | doing:3 3 4 | done 5"
+  expect layout_after(team_board, ["MOVECOLUMN t todo before=done"])
+    == "doing:3 3 4 | todo 1 2 | done 5"
 
   add = "ADDCOLUMN t qa before=done"
-  expect outline_after([add, "MOVECOLUMN t qa before=todo"])
+  expect layout_after(team_board, [add, "MOVECOLUMN t qa before=todo"])
     == "qa | todo 1 2 | doing:3 3 4 | done 5"
-  expect outline_after([add, "MOVECOLUMN t todo before=qa"])
+  expect layout_after(team_board, [add, "MOVECOLUMN t todo before=qa"])
     == "doing:3 3 4 | todo 1 2 | qa | done 5"
 }
 
@@ -515,9 +530,9 @@ test "a column that can't be moved is told why" {
 }
 
 test "a removed column's cards go to the bottom of another, in their order" {
-  expect outline_after(["REMOVECOLUMN t doing into=todo"]) == "todo 1 2 3 4 | done 5"
-  expect outline_after(["REMOVECOLUMN t todo into=done"]) == "doing:3 3 4 | done 5 1 2"
-  expect outline_after([
+  expect layout_after(team_board, ["REMOVECOLUMN t doing into=todo"]) == "todo 1 2 3 4 | done 5"
+  expect layout_after(team_board, ["REMOVECOLUMN t todo into=done"]) == "doing:3 3 4 | done 5 1 2"
+  expect layout_after(team_board, [
     "LIMIT t doing 4",
     "MOVE t 2 todo before=1",
     "REMOVECOLUMN t todo into=doing",
@@ -526,8 +541,11 @@ test "a removed column's cards go to the bottom of another, in their order" {
 
 test "an empty column can be removed with or without `into`" {
   into = each("", " into=doing", " into=done")
-  expect outline_after(["ADDCOLUMN t qa before=todo", "LIMIT t doing 2", "REMOVECOLUMN t qa{into}"])
-    == "todo 1 2 | doing:2 3 4 | done 5"
+  expect layout_after(team_board, [
+    "ADDCOLUMN t qa before=todo",
+    "LIMIT t doing 2",
+    "REMOVECOLUMN t qa{into}",
+  ]) == "todo 1 2 | doing:2 3 4 | done 5"
 }
 
 test "a column that can't be removed is told why" {
@@ -570,8 +588,10 @@ test "a card that was carried counts as moved, and no other does" {
 
 test "a card lands right below `after` if its neighbors were carried together" {
   (merge, seen) = ("REMOVECOLUMN t doing into=todo", each("", " seen=5", " seen=6"))
-  expect outline_after([merge, "MOVE t 1 todo after=4 before=3{seen}"]) == "todo 2 3 4 1 | done 5"
-  expect outline_after([merge, "MOVE t 1 todo after=3 before=4{seen}"]) == "todo 2 3 1 4 | done 5"
+  expect layout_after(team_board, [merge, "MOVE t 1 todo after=4 before=3{seen}"])
+    == "todo 2 3 4 1 | done 5"
+  expect layout_after(team_board, [merge, "MOVE t 1 todo after=3 before=4{seen}"])
+    == "todo 2 3 1 4 | done 5"
 }
 
 test "a drag to a name that has come back is stale" {
@@ -587,8 +607,8 @@ test "a drag to a name that has come back is stale" {
 test "a column can be finished once its blockers are finished, or go along" {
   var state = state_after(team_board + ["BLOCK t 3 4", "BLOCK t 4 1"])
   expect send(edit state, "REMOVECOLUMN t doing into=done") == "ERR blocked"
-  expect send(edit state, "MOVE t 1 done").starts_with("OK")
+  expect_accepted(edit state, ["MOVE t 1 done"])
   expect send(edit state, "REMOVECOLUMN t doing into=done") == "OK revision=9"
-  expect outline(state) == "todo 2 | done 5 1 3 4"
+  expect layout(state) == "todo 2 | done 5 1 3 4"
   expect send(edit state, "REMOVECOLUMN t todo into=done") == "ERR quota"
 }

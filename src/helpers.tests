@@ -24,27 +24,17 @@ fn respond(edit state: State, line: Str) -> Text {
   commands.run(edit state, board, command)
 }
 
+pub fn expect_accepted(edit state: State, lines: [Str]) {
+  for line in lines { expect send(edit state, line).starts_with("OK") }
+}
+
 pub fn state_after(lines: [Str]) -> State {
   var state = State.new()
-  for line in lines { expect send(edit state, line).starts_with("OK") }
+  expect_accepted(edit state, lines)
   state
 }
 
-// Draws board t's card numbers, as in "2 1 | | 3".
-pub fn layout(state: State) -> Text {
-  board = state.board("t")
-  var words = List<Text>()
-  for column in 0..board.columns.size {
-    if column > 0 { words.push("|") }
-    for card in board.cards {
-      if card.column == column { words.push("{Int(card.id)}") }
-    }
-  }
-
-  words.join(" ")
-}
-
-// Its layout is "1 2 | 3 4 | 5", at revision 5. Cards 1 and 3 are bugs.
+// It's "todo 1 2 | doing:3 3 4 | done 5", at revision 5. Cards 1 and 3 are bugs.
 pub const team_board: List<Str> = [
   "CREATE t todo doing:3 done",
   "ADD t todo bug a",
@@ -54,8 +44,8 @@ pub const team_board: List<Str> = [
   "ADD t done - e",
 ]
 
-// Its layout is "1 2 3 | 4 5 | 6 | 7", at revision 7, and both middle columns are full. Cards 1, 3,
-// 5 and 6 are bugs.
+// It's "todo 1 2 3 | doing:2 4 5 | review:1 6 | done 7", at revision 7, so both middle columns are
+// full. Cards 1, 3, 5 and 6 are bugs.
 pub const busy_board: List<Str> = [
   "CREATE t todo doing:2 review:1 done",
   "ADD t todo bug a",

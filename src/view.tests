@@ -1,5 +1,5 @@
 import random
-import ./helpers { send, state_after }
+import ./helpers { expect_accepted, send, state_after }
 import ./model { Model }
 import ./replies
 import ./screen { Screen }
@@ -14,7 +14,7 @@ fn told(lines: [Str]) -> List<Text> {
     "ADD t todo bug D",
   ])
   shown = View.of_board(state.board("t"), "bug")
-  for line in lines { expect send(edit state, line).starts_with("OK") }
+  expect_accepted(edit state, lines)
 
   update = update_between(shown, View.of_board(state.board("t"), "bug"))
   update.columns.map(column => "column {column.name}")
