@@ -25,6 +25,17 @@ fn exchange(connection: Str, text: Str) -> List<Text> {
   write_bytes(connection, text, 5s).bytes().utf8_lossy().lines().map(line => Text(line))
 }
 
+fn set_up(requests: [Str]) {
+  for request in requests {
+    expect send("owner", request) is [reply] and reply.starts_with("OK")
+  }
+}
+
+// Each refusal is a request of Ann's, and what follows "ERR " in its reply.
+fn expect_refusals(refusals: [(Str, Str)]) {
+  for (request, reason) in refusals { expect send("ann", request) == ["ERR {reason}"] }
+}
+
 test "a board is created once, and survives a power failure" {
   with_server(() => {
     expect send("ann", "CREATE team todo doing:2 done") == ["OK revision=0"]
@@ -36,12 +47,16 @@ test "a board is created once, and survives a power failure" {
 
 test "a board needs 2 to 32 columns, each with its own name" {
   with_server(() => {
-    for columns in ["done", "todo todo", "Todo done", "todo:-1 done", "todo: done", "todo  done"] {
-      expect send("ann", "CREATE team {columns}") == ["ERR bad"]
-    }
-
     columns = List.filled_by(32, i => "c{i}").join(" ")
-    expect send("ann", "CREATE team {columns} done") == ["ERR quota"]
+    expect_refusals([
+      ("CREATE team done", "bad"),
+      ("CREATE team todo todo", "bad"),
+      ("CREATE team Todo done", "bad"),
+      ("CREATE team todo:-1 done", "bad"),
+      ("CREATE team todo: done", "bad"),
+      ("CREATE team todo  done", "bad"),
+      ("CREATE team {columns} done", "quota"),
+    ])
     expect send("ann", "CREATE team {columns}") == ["OK revision=0"]
   })
 }
@@ -112,20 +127,16 @@ test "a line has 30 seconds to arrive, whether or not its sender is watching" {
   })
 }
 
-fn set_up(requests: [Str]) {
-  for request in requests {
-    expect send("owner", request) is [reply] and reply.starts_with("OK")
-  }
+// Sends each request on a connection of its own, at the same time, and returns their replies. With
+// `only: []` there are no faults, and just the order of the server's tasks changes.
+fn race(requests: [Str]) -> List<Text> {
+  simulate(only: [], () => tasks.map(requests, request => send(request, request)[0]))
 }
 
-// With `only: []` there are no faults, and just the order of the server's tasks changes.
 test "when three people drag into a column's last place, one gets it" {
   with_server(() => {
     set_up(["CREATE t todo doing:1 done", "ADD t todo - A", "ADD t todo - B", "ADD t todo - C"])
-    replies = simulate(only: [], () => {
-      tasks.map_index(3, i => send("client-{i}", "MOVE t {i + 1} doing")[0])
-    })
-
+    replies = race(["MOVE t 1 doing", "MOVE t 2 doing", "MOVE t 3 doing"])
     expect replies.count(reply => reply.starts_with("OK")) == 1
     refusals = replies
       .filter(reply => reply.starts_with("ERR full"))
@@ -137,10 +148,7 @@ test "when three people drag into a column's last place, one gets it" {
 test "when two people drag one card, the first wins and the second learns where it went" {
   with_server(() => {
     set_up(["CREATE t todo doing done", "ADD t todo - A"])
-    replies = simulate(only: [], () => {
-      tasks.map(["doing", "done"], column => send(column, "MOVE t 1 {column} seen=1")[0])
-    })
-
+    replies = race(["MOVE t 1 doing seen=1", "MOVE t 1 done seen=1"])
     winner = if replies[0].starts_with("OK") { "doing" } else { "done" }
     location = "card=1 column={winner} position=0 revision=2"
     expect replies.sorted() == ["ERR stale {location}", "OK {location}"]
@@ -150,10 +158,7 @@ test "when two people drag one card, the first wins and the second learns where 
 test "a card isn't finished at the same time as its blocker is reopened" {
   with_server(() => {
     set_up(["CREATE t todo done", "ADD t done - A", "ADD t todo - B", "BLOCK t 2 1"])
-    replies = simulate(
-      only: [],
-      () => tasks.map(["1 todo", "2 done"], move => send(move, "MOVE t {move}")[0]),
-    )
+    replies = race(["MOVE t 1 todo", "MOVE t 2 done"])
     expect replies.count(reply => reply.starts_with("OK")) == 1
   })
 }
@@ -335,34 +340,42 @@ test "two boards each follow their own model, and come back from a power failure
   })
 }
 
+// Each client sends a WATCH and then some changes, all at the same time.
+fn expect_true_screens_after_race(clients: [List<Str>]) {
+  received = simulate(only: [], () => {
+    tasks.map_index(clients.size, i => send("client-{i}", clients[i].join("\n")))
+  })
+
+  for i, requests in clients {
+    var drawn = Screen()
+    expect drawn.follow(received[i] + receive("client-{i}")).size == requests.size
+    expect drawn.picture() == fresh_picture("newcomer", requests[0])
+  }
+}
+
 test "when everyone drags at once, each screen ends up as a new viewer's would" {
   with_server(() => {
     set_up(bug_board)
-    watches = ["WATCH t", "WATCH t bug", "WATCH t ui"]
-    drags = [
-      "MOVE t 1 todo after=2 before=3 seen=3\nMOVE t 1 doing",
-      "MOVE t 3 todo before=1 seen=3\nLABEL t 2 bug",
-      "MOVE t 3 doing seen=3\nMOVE t 2 todo after=3",
-    ]
-    received = simulate(only: [], () => {
-      tasks.map_index(3, i => send("client-{i}", "{watches[i]}\n{drags[i]}"))
-    })
-
-    for i in 0..3 {
-      var drawn = Screen()
-      expect drawn.follow(received[i] + receive("client-{i}")).size == 3
-      expect drawn.picture() == fresh_picture("newcomer", watches[i])
-    }
+    expect_true_screens_after_race([
+      ["WATCH t", "MOVE t 1 todo after=2 before=3 seen=3", "MOVE t 1 doing"],
+      ["WATCH t bug", "MOVE t 3 todo before=1 seen=3", "LABEL t 2 bug"],
+      ["WATCH t ui", "MOVE t 3 doing seen=3", "MOVE t 2 todo after=3"],
+    ])
   })
 }
 
-// Has "slow" watch a board, and adds more cards than the network holds updates for. Returns what
-// "slow" read before it stopped.
+// Adds 400 bugs to board t, whose lines are more than the network holds.
+fn add_long_cards() {
+  adds = List.filled(400, "ADD t todo bug {"x".repeat(250)}")
+  expect send("owner", adds.join("\n")).count(reply => reply.starts_with("OK")) == 400
+}
+
+// Has "slow" watch a board, and then leaves them with an update that's stuck. Returns what they
+// read before they stopped.
 fn jam_viewer() -> List<Text> {
   set_up(["CREATE t todo done"])
   view = send("slow", "WATCH t")
-  adds = List.filled(400, "ADD t todo - {"x".repeat(250)}")
-  expect send("owner", adds.join("\n")).count(reply => reply.starts_with("OK")) == 400
+  add_long_cards()
   view
 }
 
@@ -425,13 +438,6 @@ test "a viewer with nothing to read may stay silent while memory is short" {
   })
 }
 
-// Board t's view is then more than the network holds.
-fn set_up_long_board() {
-  set_up(["CREATE t todo doing done"])
-  adds = List.filled(400, "ADD t todo bug {"x".repeat(250)}")
-  expect send("owner", adds.join("\n")).count(reply => reply.starts_with("OK")) == 400
-}
-
 test "a view that's read slowly is the board as it was, whatever happens to its cards meanwhile" {
   changes = each(
     "MOVE t 399 doing\nSWAP t 400 1",
@@ -440,7 +446,8 @@ test "a view that's read slowly is the board as it was, whatever happens to its 
     "REMOVECOLUMN t todo into=done\nRENAMECOLUMN t doing todo",
   )
   with_server(() => {
-    set_up_long_board()
+    set_up(["CREATE t todo doing done"])
+    add_long_cards()
     _ = send("slow", "WATCH t bug")
     set_up(["MOVECOLUMN t todo before=doing"])
     view = send("newcomer", "WATCH t bug")
@@ -542,7 +549,7 @@ test "a refused change of columns shows nothing, and one that changes nothing se
   with_server(() => {
     set_up(team_board)
     view = send("bob", "WATCH t")
-    for (request, reason) in [
+    expect_refusals([
       ("MOVECOLUMN t done before=todo", "last"),
       ("REMOVECOLUMN t done into=todo", "last"),
       ("ADDCOLUMN t todo before=done", "exists"),
@@ -553,20 +560,13 @@ test "a refused change of columns shows nothing, and one that changes nothing se
       ("REMOVECOLUMN t todo into=todo", "bad"),
       ("REMOVECOLUMN t todo", "not_empty"),
       ("REMOVECOLUMN t todo into=doing", "full"),
-    ] {
-      expect send("ann", request) == ["ERR {reason}"]
-    }
+    ])
 
     expect receive("bob") == []
     expect send("ann", "MOVECOLUMN t todo before=doing") == ["OK revision=6"]
     pushed = receive("bob")
     expect pushed[0] == "VIEW revision=6 lines=8" and pushed[1..] == view[1..9]
   })
-}
-
-// Sends each request on a connection of its own, at the same time.
-fn race(requests: [Str]) -> List<Text> {
-  simulate(only: [], () => tasks.map(requests, request => send(request, request)[0]))
 }
 
 test "when a merge and a drag both want a column's last place, one gets it" {
@@ -600,21 +600,11 @@ test "while two columns trade a name, a drag lands in the one that its sender sa
 test "when everyone changes columns and drags at once, each screen ends up as a new viewer's would" {
   with_server(() => {
     set_up(team_board)
-    watches = ["WATCH t", "WATCH t bug", "WATCH t"]
-    changes = [
-      "ADDCOLUMN t qa before=todo\nMOVE t 1 qa",
-      "MOVE t 3 todo before=1 seen=5\nREMOVECOLUMN t doing into=done",
-      "MOVECOLUMN t todo before=done\nRENAMECOLUMN t todo later",
-    ]
-    received = simulate(only: [], () => {
-      tasks.map_index(3, i => send("client-{i}", "{watches[i]}\n{changes[i]}"))
-    })
-
-    for i in 0..3 {
-      var drawn = Screen()
-      expect drawn.follow(received[i] + receive("client-{i}")).size == 3
-      expect drawn.picture() == fresh_picture("newcomer", watches[i])
-    }
+    expect_true_screens_after_race([
+      ["WATCH t", "ADDCOLUMN t qa before=todo", "MOVE t 1 qa"],
+      ["WATCH t bug", "MOVE t 3 todo before=1 seen=5", "REMOVECOLUMN t doing into=done"],
+      ["WATCH t", "MOVECOLUMN t todo before=done", "RENAMECOLUMN t todo later"],
+    ])
   })
 }
 
@@ -669,7 +659,7 @@ test "a refused swap changes nothing, and shows nothing" {
   with_server(() => {
     set_up(busy_board)
     view = send("bob", "WATCH t")
-    for (request, reason) in [
+    expect_refusals([
       ("SWAP t 1", "bad"),
       ("SWAP t 1 1", "bad"),
       ("SWAP nope 9 9", "bad"),
@@ -678,9 +668,7 @@ test "a refused swap changes nothing, and shows nothing" {
       ("SWAP t 1 9", "no_card"),
       ("SWAP t 9 1 seen=0", "no_card"),
       ("SWAP t 1 2 seen=1", "stale card=1 column=todo position=0 revision=7"),
-    ] {
-      expect send("ann", request) == ["ERR {reason}"]
-    }
+    ])
 
     expect receive("bob") == []
     expect send("newcomer", "WATCH t") == view and view.last() == "OK revision=7"
@@ -812,12 +800,13 @@ test "a swap that can't be saved is told where its card is, if both cards exist"
 
     // After a disk error, changes are refused before their cards are looked for.
     set_disk_fault(:error)
-    expect send("ann", "SWAP t 5 6") == ["ERR unsure"]
-    for rest in ["t 1 9", "t 9 1", "nope 1 2"] {
-      expect send("ann", "SWAP {rest}") == ["ERR unsaved"]
-    }
-
-    expect send("ann", "SWAP t 1 1") == ["ERR bad"]
+    expect_refusals([
+      ("SWAP t 5 6", "unsure"),
+      ("SWAP t 1 9", "unsaved"),
+      ("SWAP t 9 1", "unsaved"),
+      ("SWAP nope 1 2", "unsaved"),
+      ("SWAP t 1 1", "bad"),
+    ])
   })
 }
 
