@@ -56,3 +56,11 @@ pub const busy_board: List<Str> = [
   "ADD t review bug f",
   "ADD t done - g",
 ]
+
+// It's "todo 1 2 3 | doing:1 | done", at revision 3. Cards 1 and 3 are bugs, and 2 and 3 are ui.
+pub const bug_board: List<Str> = [
+  "CREATE t todo doing:1 done",
+  "ADD t todo bug Fix login",
+  "ADD t todo ui Pick colors",
+  "ADD t todo ui,bug Fix menu",
+]
