@@ -95,3 +95,35 @@ test "a line has 30 seconds to arrive, whether or not its sender is watching" {
     expect send("bob", "WATCH t")[0] == "VIEW revision=0 lines=2"
   })
 }
+
+test "a viewer's line that isn't a command closes the connection too" {
+  with_server(() => {
+    set_up(["CREATE t todo done"])
+    _ = send("ann", "WATCH t")
+    reply = write_bytes("ann", "HELLO\nADD t todo - a\n", 1s)
+    expect reply.bytes() == "ERR unknown\n" and reply.is_closed()
+    expect send("bob", "WATCH t").last() == "OK revision=0"
+  })
+}
+
+test "a connection that begins as HTTP is closed with no reply, and nothing on it is run" {
+  with_server(() => {
+    reply = write_bytes("browser", "GET / HTTP/1.1\nHost: x\n\nCREATE h todo done\n", 1s)
+    expect reply.bytes() == "" and reply.is_closed()
+    expect_refusals([("WATCH h", "no_board")])
+    expect send("stranger", "GET /") == ["ERR unknown"]
+  })
+}
+
+test "the largest number in a request is 2^56" {
+  with_server(() => {
+    set_up(["CREATE t todo doing done"])
+    expect send("ann", "LIMIT t doing 72057594037927936") == ["OK revision=1"]
+    expect send("bob", "WATCH t").has("COLUMN doing 72057594037927936")
+    expect_refusals([
+      ("LIMIT t doing 72057594037927937", "bad"),
+      ("REMOVE t 72057594037927936", "no_card"),
+      ("REMOVE t 72057594037927937", "bad"),
+    ])
+  })
+}

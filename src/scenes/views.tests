@@ -49,6 +49,23 @@ test "a viewer's own move is shown before its reply, and a hidden card can fill 
   })
 }
 
+test "removing a hidden blocker edits the card that it blocked" {
+  with_server(() => {
+    set_up([
+      "CREATE t todo doing done",
+      "ADD t todo bug a",
+      "ADD t todo - b",
+      "ADD t todo bug c",
+      "BLOCK t 2 1",
+      "BLOCK t 3 1",
+      "BLOCK t 3 2",
+    ])
+    _ = send("bob", "WATCH t bug")
+    expect send("ann", "REMOVE t 2") == ["OK revision=7"]
+    expect receive("bob") == ["UPDATE revision=7 lines=1", "EDIT 3 todo 1 bug 1 c"]
+  })
+}
+
 test "a title's direction marks reach a viewer unchanged, also after a restart" {
   title = "שלום\u{200f}"
   with_server(() => {

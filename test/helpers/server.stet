@@ -8,6 +8,11 @@ import server/listener
 
 pub const least_memory = "32M"  // README.md gives this.
 
+fn program() -> Text {
+  path = Env.get("PROGRAM") else panic("PROGRAM isn't set")
+  copy Str(path)
+}
+
 pub fn port() -> net.Port {
   given = settings.port("PORT") catch _ { panic("PORT isn't a port") }
   given else panic("PORT isn't set")
@@ -15,12 +20,11 @@ pub fn port() -> net.Port {
 
 // The server takes as many clients as it has files for.
 pub fn start_server(max_files: Int = 256, memory: Str = "1G") -> exec.Child {
-  program = Env.get("PROGRAM") else panic("PROGRAM isn't set")
   script = `ulimit -n "$1" && STET_MEMORY="$3" exec "$0" --listen "$2"`
   command = exec.any_program("/bin/sh", [
     "-c",
     script,
-    copy Str(program),
+    program(),
     "{max_files}",
     "127.0.0.1:{port()}",
     copy memory,
@@ -34,6 +38,11 @@ pub fn start_server(max_files: Int = 256, memory: Str = "1G") -> exec.Child {
 pub fn start_empty_server(memory: Str) -> exec.Child {
   if io.exists("data") { io.remove_tree("data") }
   start_server(max_files: 1_024, memory: memory)
+}
+
+// Runs a server that's expected not to start, and returns its exit code.
+pub fn exit_code(arguments: [Text]) -> Int {
+  exec.run(exec.any_program(program(), arguments), timeout: 30s).code()
 }
 
 pub fn stop_server(server: exec.Child) {
