@@ -1,4 +1,4 @@
-// Runs requests as talk.stet does, but with no connection and no disk.
+// Runs requests as the server does, but with no connection and no disk.
 import ./commands
 import ./protocol
 import ./refusal { Refusal }

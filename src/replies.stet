@@ -1,4 +1,5 @@
 // The text of what the server sends. README.md describes it.
+import server/listener
 import ./board { Column, Location }
 import ./card { CardId }
 import ./refusal { Refusal }
@@ -23,6 +24,20 @@ pub fn refused_move(move: RefusedMove) -> Text {
   "{refused(move.reason)} {location_fields(move.location)}"
 }
 
+// Saving failed, but the change may have been saved all the same.
+pub fn unsure() -> Text { "ERR unsure" }
+
+// The last line of a connection that ends for this reason, if it gets one.
+pub fn goodbye(reason: listener.EndReason) -> Text? {
+  match reason {
+    :full => "BYE busy"
+    :draining => "BYE stopping"
+    :idle => "BYE idle"
+    :too_long => "BYE too_long"
+    :stopped(_) | :closed | :aborted => none
+  }
+}
+
 fn location_fields(location: Location) -> Text {
   Location { card, column, position, revision } = location
   "card={Int(card)} column={column} position={position} revision={revision}"
@@ -36,6 +51,12 @@ spec fn tells_where(reply: Str, outcome: Str, at: Location) -> Bool {
 }
 
 // ## The lines of an update
+
+// `revision` is that of the view that the update leads to.
+pub fn update_heading(update: Update, revision: Int) -> Text {
+  kind = if update.is_fresh { "VIEW" } else { "UPDATE" }
+  "{kind} revision={revision} lines={update.size()}"
+}
 
 // `columns` are those of the view that the update leads to.
 pub fn update_line(update: Update, at: Size, columns: [Column]) -> Text {

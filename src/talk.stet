@@ -1,19 +1,12 @@
-// Handles one connection. A change gets its reply only once it's safely on disk.
-import error
+// Handles one connection.
 import net
-import tasks
 import server/listener
-import server/rules
-import server/slots
-import ./commands
-import ./disk
 import ./memory
-import ./protocol { Command }
+import ./protocol
 import ./refusal { Refusal }
 import ./replies
-import ./state { database }
+import ./saving
 import ./viewer { Viewer }
-import ./words { Name }
 
 const max_line_size = 4_096
 
@@ -32,9 +25,9 @@ pub fn handle_connection(edit connection: listener.Connection) {
     reply = respond(edit connection, edit watching, line) catch e {
       match e {
         // The client may be speaking another protocol, so its later lines mustn't run as commands.
-        Refusal(:unknown) => return send(edit connection, edit watching, "ERR unknown\n")
+        Refusal(:unknown) =>
+          return send(edit connection, edit watching, "{replies.refused(:unknown)}\n")
         Refusal(reason) => replies.refused(reason)
-        replies.RefusedMove(move) => replies.refused_move(move)
         listener.EndReason(reason) => fail reason
       }
     }
@@ -73,54 +66,14 @@ fn respond(edit connection: listener.Connection, edit watching: Viewer?, line: [
     }
     :change(board, command) => {
       if edit watching is some(current) {
-        return current.sit_out(() => save_in_turn(board, command))
+        return current.sit_out(() => saving.save(board, command))
       }
 
-      save_in_turn(board, command)
+      saving.save(board, command)
     }
   }
 }
 
-// Only as many changes are saved together as there's memory for, and the others wait.
-fn save_in_turn(board: Name, command: Command) -> Text {
-  size = memory.save_size(database.state().card_count(board))
-  slots.run_when_free_by_size("saves", size, memory.room_for_saves(), forever, () => {
-    disk.run_with_room(size, () => save_isolated(board, command))
-      else commands.refuse_unsaved(database.state(), board, command)
-  }) else commands.refuse_unsaved(database.state(), board, command)
-}
-
-// If memory runs out all the same, that stops the save and not its connection.
-fn save_isolated(board: Name, command: Command) -> Text {
-  tasks.isolated(() => save_change(board, command)) catch tasks.StopReport(stop) {
-    if stop.reason is :panic | :cpu { fail listener.EndReason.stopped(stop.reason) }
-    if stop.had_side_effect { return "ERR unsure" }
-    commands.refuse_unsaved(database.state(), board, command)
-  }
-}
-
-fn save_change(board: Name, command: Command) -> Text {
-  if not memory.has_room_for_change()
-      or (command.may_add_data() and not memory.has_room_for_data()) {
-    Log.line("can't save a change: memory is full")
-    return commands.refuse_unsaved(database.state(), board, command)
-  }
-
-  database.change(rules.no_caller(), (state, _) => {
-    commands.run(edit state, board, command)
-  }) catch error.Error(failure) {
-    Log.line("can't save a change: {failure}")
-    if not failure.had_no_effect() { return "ERR unsure" }
-    commands.refuse_unsaved(database.state(), board, command)
-  }
-}
-
 pub fn send_goodbye(socket: net.Conn, reason: listener.EndReason) {
-  match reason {
-    :full => _ = Net.write(socket, "BYE busy\n")
-    :draining => _ = Net.write(socket, "BYE stopping\n")
-    :idle => _ = Net.write(socket, "BYE idle\n")
-    :too_long => _ = Net.write(socket, "BYE too_long\n")
-    :stopped(_) | :closed | :aborted => {}
-  }
+  if replies.goodbye(reason) is some(line) { _ = Net.write(socket, "{line}\n") }
 }

@@ -77,8 +77,7 @@ fn Viewer.send_update(edit self, edit connection: listener.Connection) -> Int {
   if size == 0 { return revision }
 
   columns = copy @shown.columns
-  heading = if @sending.is_fresh { "VIEW" } else { "UPDATE" }
-  var text = "{heading} revision={revision} lines={size}\n"
+  var text = "{replies.update_heading(@sending.value, revision)}\n"
   for at in 0..size {
     if text.size >= piece_size {
       @send(edit connection, text)
