@@ -66,7 +66,7 @@ fn respond(edit connection: listener.Connection, edit watching: Viewer?, line: [
     }
     :change(board, command) => {
       if edit watching is some(current) {
-        return current.sit_out(() => saving.save(board, command))
+        return current.wait_for_save(() => saving.save(board, command))
       }
 
       saving.save(board, command)

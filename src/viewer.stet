@@ -5,11 +5,12 @@
 // viewers would fill the memory with a version each.
 import tasks
 import server/listener
+import ./board { Column }
 import ./memory
 import ./refusal { Refusal }
 import ./replies
 import ./stall
-import ./state { database }
+import ./state { State, database }
 import ./view { Update, View }
 import ./words { Name }
 
@@ -20,10 +21,11 @@ pub type Viewer {
   board: Name,
   label: Name?,
 
-  // What the client has once it has read all that's due, or blank if that's of no more use.
-  shown: Frozen<View> = Frozen.of(View.blank()),
+  // What the client has once it has read all that's being sent. It's none if they're due a whole
+  // view, because they've just begun to watch or the columns have changed.
+  shown: Frozen<View>? = none,
   sending: Frozen<Update> = Frozen.of(Update.empty()),
-  version: Int = 0,  // The revision of the board whose copies of the cards those two share.
+  copies_from: Int = 0,  // The revision of the board whose copies of the cards those two hold.
   all_read_by: MonotonicTime,  // When the slowest reader would have read all that's been sent.
 }
 
@@ -43,11 +45,13 @@ pub fn start(
   revision
 }
 
-fn Viewer.revision(self) -> Int { @shown.revision }
+fn Viewer.is_due_an_update(self, state: State) -> Bool {
+  if @shown is some(shown) { state.revision(@board) != shown.revision } else { true }
+}
 
 // Sends whatever has changed in the view, if anything has.
 pub fn Viewer.catch_up(edit self, edit connection: listener.Connection) {
-  if database.state().revision(@board) != @revision() { _ = @send_update(edit connection) }
+  if @is_due_an_update(database.state()) { _ = @send_update(edit connection) }
 }
 
 // Sends updates as the board changes, until the client sends a line.
@@ -57,7 +61,7 @@ pub fn Viewer.read_line(
   max_size: Int,
 ) -> List<u8> {
   loop {
-    news = database.watch(state => state.revision(@board) != @revision()) catch _ {
+    news = database.watch(state => @is_due_an_update(state)) catch _ {
       fail listener.EndReason.aborted
     }
 
@@ -72,11 +76,10 @@ pub fn Viewer.read_line(
 
 // Returns the revision that the update leads to.
 fn Viewer.send_update(edit self, edit connection: listener.Connection) -> Int {
-  @work_out_update()
-  (revision, size) = (@revision(), @sending.size())
+  (revision, columns) = @work_out_update()
+  size = @sending.size()
   if size == 0 { return revision }
 
-  columns = copy @shown.columns
   var text = "{replies.update_heading(@sending.value, revision)}\n"
   for at in 0..size {
     if text.size >= piece_size {
@@ -92,18 +95,26 @@ fn Viewer.send_update(edit self, edit connection: listener.Connection) -> Int {
   revision
 }
 
-fn Viewer.work_out_update(edit self) {
+// Returns the revision and the columns of the view that it leads to, since `shown` may be dropped
+// while the update is still being sent.
+fn Viewer.work_out_update(edit self) -> (Int, List<Column>) {
   (shown, sending) = memory.run_when_it_fits(() => {
     current = database.state().view(@board, @label)
-    update = view.update_between(@shown.value, current)
+    update = if @shown is some(earlier) {
+      view.update_between(earlier.value, current)
+    } else {
+      view.update_between(View.blank(), current)
+    }
+
     (Frozen.of(current), Frozen.of(update))
   }) catch Refusal(_) {
     panic("a board is never removed")
   }
 
-  @version = shown.revision
+  @copies_from = shown.revision
   @shown = shown
   @sending = sending
+  (shown.revision, shown.columns)
 }
 
 // ## Waiting
@@ -114,7 +125,7 @@ pub fn Viewer.send(edit self, edit connection: listener.Connection, text: Str) {
   _reader = memory.Crowd.join()
   @all_read_by = stall.read_by(@all_read_by, Clock.monotonic(), text.size)
   (socket, all_read_by) = (connection.socket, @all_read_by)
-  @keep_sharing_during(
+  @release_old_copies_during(
     () => tasks.cancel_when(
       () => {
         connection.send(text)
@@ -125,39 +136,44 @@ pub fn Viewer.send(edit self, edit connection: listener.Connection, text: Str) {
   )
 }
 
-// Runs `wait`, during which no update is sent. It's for a wait in the queue of changes, which is
-// brief, so sharing is only worth its time if memory is short.
-pub fn Viewer.sit_out<R: Any, E>(edit self, wait: fn() -> R fails E) -> R {
-  if memory.is_short() { @keep_sharing_during(wait) } else { wait() }
+// Runs `save`, which waits for the viewer's own change to be saved. No update is sent meanwhile.
+// That wait is brief, so releasing old copies is only worth its time if memory is short.
+pub fn Viewer.wait_for_save<R: Any, E>(edit self, save: fn() -> R fails E) -> R {
+  if memory.is_short() { @release_old_copies_during(save) } else { save() }
 }
 
-fn Viewer.keep_sharing_during<R: Any, E>(edit self, wait: fn() -> R fails E) -> R {
+// Runs `wait`, and each time that the board changes meanwhile, lets go of its earlier version.
+fn Viewer.release_old_copies_during<R: Any, E>(edit self, wait: fn() -> R fails E) -> R {
   tasks.cancel_when_with(edit self, wait, waiting => {
-    // Ending would cancel `wait`.
-    waiting.release_old_versions() catch _ { _ = tasks.sleep(forever) }
+    {
+      while waiting.wait_for_newer_copies() { waiting.take_newest_copies() }
+    } catch _ {
+      _ = tasks.sleep(forever)  // Ending would cancel `wait`.
+    }
   })
 }
 
-fn Viewer.release_old_versions(edit self) {
-  loop {
-    news = database.watch(state => state.revision(@board) != @version)
-    if not news.key.wait_until(() => news.is_due()) { return }
+// Returns false if it's canceled first.
+fn Viewer.wait_for_newer_copies(self) -> Bool {
+  news = database.watch(state => state.revision(@board) != @copies_from)
+  news.key.wait_until(() => news.is_due())
+}
 
-    (version, shown, sending) = memory.run_when_it_fits(() => {
-      current = database.state().view(@board, @label)
+fn Viewer.take_newest_copies(edit self) {
+  (revision, shown, sending) = memory.run_when_it_fits(() => {
+    current = database.state().view(@board, @label)
 
-      // Once the columns have changed, the next update starts afresh and needs none of it.
-      kept = if @shown.can_be_updated_to(current) {
-        @shown.sharing_cards_with(current)
-      } else {
-        View.blank()
-      }
+    // Once the columns have changed, the client is due a whole view, and this one is of no use.
+    kept: Frozen<View>? = if @shown is some(earlier) and earlier.can_be_updated_to(current) {
+      Frozen.of(earlier.sharing_cards_with(current))
+    } else {
+      none
+    }
 
-      (current.revision, Frozen.of(kept), Frozen.of(@sending.sharing_cards_with(current)))
-    })
+    (current.revision, kept, Frozen.of(@sending.sharing_cards_with(current)))
+  })
 
-    @version = version
-    @shown = shown
-    @sending = sending
-  }
+  @copies_from = revision
+  @shown = shown
+  @sending = sending
 }
