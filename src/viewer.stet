@@ -29,20 +29,15 @@ pub type Viewer {
   all_read_by: MonotonicTime,  // When the slowest reader would have read all that's been sent.
 }
 
-// Sends the whole view, which replaces any that the client had, and returns its revision.
-pub fn start(
-  edit connection: listener.Connection,
-  edit watching: Viewer?,
-  board: Name,
-  label: Name?,
-) -> Int {
+// They've been sent nothing yet.
+pub fn Viewer.new(board: Name, label: Name?) -> Viewer {
   if database.state().revision(board) is none { fail Refusal.no_board }
+  Viewer { board, label, all_read_by: Clock.monotonic() }
+}
 
-  var started = Viewer { board, label, all_read_by: watching?.all_read_by else Clock.monotonic() }
-  watching = none  // The earlier view mustn't be held while this one is read.
-  revision = started.send_update(edit connection)
-  watching = started
-  revision
+// Drops their view, so that they're due a whole one of this board. A refusal changes nothing.
+pub fn Viewer.switch_to(edit self, board: Name, label: Name?) {
+  self = Viewer { ..Viewer(board, label), all_read_by: @all_read_by }
 }
 
 fn Viewer.is_due_an_update(self, state: State) -> Bool {
@@ -50,8 +45,14 @@ fn Viewer.is_due_an_update(self, state: State) -> Bool {
 }
 
 // Sends whatever has changed in the view, if anything has.
-pub fn Viewer.catch_up(edit self, edit connection: listener.Connection) {
+fn Viewer.catch_up(edit self, edit connection: listener.Connection) {
   if @is_due_an_update(database.state()) { _ = @send_update(edit connection) }
+}
+
+// The view goes first, so that it's never older than the reply.
+pub fn Viewer.send_reply(edit self, edit connection: listener.Connection, reply: Str) {
+  @catch_up(edit connection)
+  @send(edit connection, "{reply}\n")
 }
 
 // Sends updates as the board changes, until the client sends a line.
@@ -74,8 +75,8 @@ pub fn Viewer.read_line(
   }
 }
 
-// Returns the revision that the update leads to.
-fn Viewer.send_update(edit self, edit connection: listener.Connection) -> Int {
+// Sends the update or the whole view that they're due, and returns the revision that it leads to.
+pub fn Viewer.send_update(edit self, edit connection: listener.Connection) -> Int {
   (revision, columns) = @work_out_update()
   size = @sending.size()
   if size == 0 { return revision }
