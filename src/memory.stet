@@ -1,42 +1,78 @@
-// Shares out the server's memory. Once three quarters of its limit is in use, the runtime stops any
-// task that needs much of it, as saving a large board does. At seven eighths, it stops even the
-// work that viewers need to catch up, and so to let go of what they hold.
+// Shares out the server's memory. As it fills, things stop in the order of the levels below, so
+// that viewers still have room to catch up, and so to let go of what they hold.
 import runtime
 import tasks
 import server/config
 import server/listener
 
+// Each level is a fraction of the memory limit. Only `short` and `no_changes` are ours to choose.
+// The others record where server/config and the runtime act.
+table Level      | numerator: Int | denominator: Int {
+  // Memory is short, so a viewer who has stopped reading is hung up on sooner.
+  short          | 1              | 2
+
+  // Requests that add data stop, `working_memory` before this.
+  no_data        | 7              | 10
+
+  // The runtime stops any task that needs much memory, as saving a large board does. New viewers
+  // are turned away here too.
+  no_large_tasks | 3              | 4
+
+  // All changes stop, `version_size` before this, if a viewer is being sent something. A change can
+  // leave slow viewers holding the cards as they were, so it has to be well short of the next
+  // level.
+  no_changes     | 13             | 16
+
+  // The runtime stops even the work that viewers need to catch up.
+  no_work        | 7              | 8
+}
+
+expect Level.all.map(level => F64(level.numerator) / F64(level.denominator)).is_sorted()
+
+fn Level.size(self) -> Int { limit() / @denominator * @numerator }
+
 // Room for the program's code, for viewers, and for changing and saving the largest board. If data
 // could fill this too, no card on that board could be moved, or even removed to make room.
 const working_memory = 12 << 20
 
-// A save writes its board out and reads it back, and holds both until it's on disk.
-const save_size_per_card = 4 << 10
-
 // One version of the largest board.
 const version_size = 2 << 20
 
-const retry_delay = 100ms
+// ## What stops at each level
 
+// With a small limit, data stops first.
+pub fn is_short() -> Bool { in_use() > Level.short.size() or not has_room_for_data() }
+
+// This is `Level.no_data`, and counts only long-lived memory.
 pub fn has_room_for_data() -> Bool { config.has_memory_for_growth(working_memory) }
 
 // What slow viewers hold is given back, so nobody is turned away for it.
-pub fn has_room_for_viewer() -> Bool { Crowd.is_reading() or long_lived() < limit() / 4 * 3 }
-
-// A change can leave slow viewers holding the cards as they were, so changes have to stop well
-// short of seven eighths.
-pub fn has_room_for_change() -> Bool {
-  not Crowd.is_reading() or in_use() + version_size < limit() / 16 * 13
+pub fn has_room_for_viewer() -> Bool {
+  Sends.is_any_under_way() or long_lived() < Level.no_large_tasks.size()
 }
 
-pub fn is_short() -> Bool { in_use() > limit() / 2 or not has_room_for_data() }
+pub fn has_room_for_change() -> Bool {
+  not Sends.is_any_under_way() or in_use() + version_size < Level.no_changes.size()
+}
+
+// ## Room for work
+
+// A save writes its board out and reads it back, and holds both until it's on disk.
+const save_size_per_card = 4 << 10
+
+// However much memory there is, only this much may be on its way to the disk, or a crowd's saves
+// would outgrow the data folder before it was next measured.
+const max_room_for_saves = 64 << 20
+
+const retry_delay = 100ms
 
 pub fn save_size(card_count: Size) -> Size { (card_count + 1) * save_size_per_card }
 
-// What the saves in progress may hold between them. It's the gap between the 70% that data may
-// come near, and three quarters. However much memory there is, only so many may be on their way to
-// the disk, or a crowd's saves would outgrow the data folder before it was next measured.
-pub fn room_for_saves() -> Size { Size(min(limit() / 20, 64 << 20)) }
+// What the saves in progress may hold between them, so that they aren't stopped even if data has
+// taken all that it may.
+pub fn room_for_saves() -> Size {
+  Size(min(Level.no_large_tasks.size() - Level.no_data.size(), max_room_for_saves))
+}
 
 // Runs work that changes nothing, and tries again later if memory runs out. The work has a heap of
 // its own, since a connection's keeps about 100 KB for good once it has handled 2,000 cards. So
@@ -51,6 +87,8 @@ pub fn run_when_it_fits<R: Copy + Owned, E: Copy>(work: concurrent fn() -> R fai
   }
 }
 
+// ## Readings
+
 // What boards and views hold.
 pub fn long_lived() -> Int { runtime.read(:memory_long_lived) else 0 }
 
@@ -58,19 +96,21 @@ fn in_use() -> Int { runtime.read(:memory) else 0 }
 
 fn limit() -> Int { runtime.read(:memory_limit) else Size.largest() }
 
-// ## The viewers who are being sent something
+// ## Sends to viewers
 
-pub shared port Crowd = Readers { join, leave, is_reading }
-default Crowd = Readers {}
+// A send is under way until its viewer's connection has taken all of it, even if it's one line. So
+// while there's none, no viewer is slow, and no memory is held up by one.
+pub shared port Sends = SendCount { begin, end, is_any_under_way }
+default Sends = SendCount {}
 
-pub type Readers { count: Int = 0 }
-pub unique type Reader {} cleanup Crowd.leave()
+pub type SendCount { under_way: Int = 0 }
+pub unique type Send {} cleanup Sends.end()
 
-fn Readers.join(edit self) -> Reader {
-  @count += 1
-  Reader {}
+fn SendCount.begin(edit self) -> Send {
+  @under_way += 1
+  Send {}
 }
 
-fn Readers.leave(edit self) { @count -= 1 }
+fn SendCount.end(edit self) { @under_way -= 1 }
 
-fn Readers.is_reading(self) -> Bool { @count > 0 }
+fn SendCount.is_any_under_way(self) -> Bool { @under_way > 0 }

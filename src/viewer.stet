@@ -123,7 +123,7 @@ fn Viewer.work_out_update(edit self) -> (Int, List<Column>) {
 // Everything that a viewer is sent has to go through this. It holds nothing back, or a later read
 // would be left to wait for the client.
 pub fn Viewer.send(edit self, edit connection: listener.Connection, text: Str) {
-  _reader = memory.Crowd.join()
+  _under_way = memory.Sends.begin()
   @all_read_by = stall.read_by(@all_read_by, Clock.monotonic(), text.size)
   (socket, all_read_by) = (connection.socket, @all_read_by)
   @release_old_copies_during(
