@@ -63,13 +63,13 @@ pub fn depends_on(cards: [Frozen<Card>], start: CardId, target: CardId) -> Bool 
     if id == target { return true }
     card = by_id.get(id) else panic("a blocker is a card on the same board")
     spec work_left = count_outside(cards, reached) + to_visit.size
-    for done, blocker in card.blockers {
+    for at, blocker in card.blockers {
       invariant count_outside(cards, reached) + to_visit.size <= work_left
       invariant every next in to_visit { has_card(cards, next) and reached.has(next) }
       invariant reached.has(start) and reached.has(id)
       invariant every next in reached { leads_to(cards, start, next) }
       invariant to_visit.has(target) or not reached.has(target)
-      invariant every i in 0..done { reached.has(card.blockers[i]) }
+      invariant every i in 0..at { reached.has(card.blockers[i]) }
       invariant every each in cards {
         if reached.has(each.id) and not to_visit.has(each.id) and each.id != id {
           every other in each.blockers { reached.has(other) }

@@ -252,9 +252,9 @@ pub fn Board.remove(edit self, id: CardId) {
     every blocker in card.blockers { blocker == id or has_card(kept, blocker) }
   }
 
-  for done, edit card in @cards {
+  for index, edit card in @cards {
     invariant @cards.size == kept.size and every i, was in kept {
-      @cards[i].value == if i < done { was.without_blocker(id) } else { was.value }
+      @cards[i].value == if i < index { was.without_blocker(id) } else { was.value }
     }
 
     if card.blockers.has(id) { card.edit_value(blocked => blocked.drop_blocker(id)) }

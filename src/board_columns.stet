@@ -189,10 +189,10 @@ fn renumber_columns(edit cards: Cards, new_index: fn(Size) -> Size) {
     cards[at].value == Card { ..was.value, column: new_index(was.column) }
   }
 
-  for done, edit card in cards {
+  for next, edit card in cards {
     invariant cards.size == old cards.size and every at, was in old cards {
       cards[at].value
-        == if at < done { Card { ..was.value, column: new_index(was.column) } } else { was.value }
+        == if at < next { Card { ..was.value, column: new_index(was.column) } } else { was.value }
     }
 
     column = new_index(card.column)

@@ -5,7 +5,7 @@ import ./board { Board, allows_columns }
 import ./card { has_card }
 import ./protocol { Command }
 import ./refusal { Refusal }
-import ./replies { RefusedMove }
+import ./replies { LocatedRefusal }
 import ./state { State }
 import ./words { Name }
 
@@ -33,9 +33,9 @@ pub fn run(edit state: State, name: Name, command: Command) -> Text {
   // **Positions.** Whether a card is moved or not, its sender is told where it is now.
   claim if command is :move(id, _, _) and state.row(name) is some(now) and has_card(now.cards, id) {
     if succeeds {
-      result == replies.placed(now.locate(id))
+      result == replies.ok_at(now.locate(id))
     } else {
-      fails RefusedMove(refusal) and refusal.location == now.locate(id)
+      fails LocatedRefusal(refusal) and refusal.location == now.locate(id)
     }
   }
 
@@ -46,9 +46,9 @@ pub fn run(edit state: State, name: Name, command: Command) -> Text {
       and has_card(now.cards, id)
       and has_card(now.cards, other) {
     if succeeds {
-      result == replies.placed(now.locate(id))
+      result == replies.ok_at(now.locate(id))
     } else {
-      fails RefusedMove(refusal) and refusal.location == now.locate(id)
+      fails LocatedRefusal(refusal) and refusal.location == now.locate(id)
     }
   }
 
@@ -76,22 +76,22 @@ fn apply(edit board: Board, command: Command) -> Text {
     :create(_) => fail Refusal.exists
     :add(column, labels, title) => {
       id = board.add(column, title, labels)
-      return replies.placed(board.locate(id))
+      return replies.ok_at(board.locate(id))
     }
     :move(id, column, gap) => {
       board.move(id, column, gap) catch reason {
-        fail RefusedMove { reason, location: board.locate(id) }
+        fail LocatedRefusal { reason, location: board.locate(id) }
       }
 
-      return replies.placed(board.locate(id))
+      return replies.ok_at(board.locate(id))
     }
     :swap(id, other, seen) => {
       board.swap(id, other, seen) catch reason {
         if reason is :bad | :no_card { fail reason }
-        fail RefusedMove { reason, location: board.locate(id) }
+        fail LocatedRefusal { reason, location: board.locate(id) }
       }
 
-      return replies.placed(board.locate(id))
+      return replies.ok_at(board.locate(id))
     }
     :set_limit(column, limit) => board.set_limit(column, limit)
     :add_column(column, before) => board.add_column(column, before)
@@ -123,7 +123,7 @@ pub fn refuse_unsaved(saved: State, name: Name, command: Command) -> Text {
     return replies.refused(:unsaved)
   }
 
-  replies.refused_move(RefusedMove { reason: :unsaved, location })
+  replies.refused_at(LocatedRefusal { reason: :unsaved, location })
 }
 
 spec fn is_valid(state: State, name: Name, command: Command) -> Bool {

@@ -11,7 +11,7 @@ pub fn send(edit state: State, line: Str) -> Text {
   reply = respond(edit draft, line) catch e {
     return match e {
       Refusal(reason) => replies.refused(reason)
-      replies.RefusedMove(move) => replies.refused_move(move)
+      replies.LocatedRefusal(refusal) => replies.refused_at(refusal)
     }
   }
 

@@ -3,14 +3,14 @@ import server/listener
 import ./board { Column, Location }
 import ./card { CardId }
 import ./refusal { Refusal }
-import ./view { Placement, Update }
+import ./view { CardLine, Update }
 
 // A move or a swap that was refused, and where its card really is.
-pub data RefusedMove { reason: Refusal, location: Location }
+pub data LocatedRefusal { reason: Refusal, location: Location }
 
 pub fn ok(revision: Int) -> Text { "OK revision={revision}" }
 
-pub fn placed(location: Location) -> Text {
+pub fn ok_at(location: Location) -> Text {
   claim tells_where(result, "OK", location)
 
   "OK {location_fields(location)}"
@@ -18,10 +18,10 @@ pub fn placed(location: Location) -> Text {
 
 pub fn refused(reason: Refusal) -> Text { "ERR {reason.name}" }
 
-pub fn refused_move(move: RefusedMove) -> Text {
-  claim tells_where(result, "ERR {move.reason.name}", move.location)
+pub fn refused_at(refusal: LocatedRefusal) -> Text {
+  claim tells_where(result, "ERR {refusal.reason.name}", refusal.location)
 
-  "{refused(move.reason)} {location_fields(move.location)}"
+  "{refused(refusal.reason)} {location_fields(refusal.location)}"
 }
 
 // Saving failed, but the change may have been saved all the same.
@@ -62,7 +62,7 @@ pub fn update_heading(update: Update, revision: Int) -> Text {
 pub fn update_line(update: Update, at: Size, columns: [Column]) -> Text {
   if update.columns.get(at) is some(changed) { return column(changed) }
   if update.left.get(at - update.columns.size) is some(id) { return leave(id) }
-  placement(update.placed[at - update.columns.size - update.left.size], columns)
+  card_line(update.placed[at - update.columns.size - update.left.size], columns)
 }
 
 pub fn column(column: Column) -> Text {
@@ -75,13 +75,11 @@ pub fn column(column: Column) -> Text {
 
 pub fn leave(id: CardId) -> Text { "LEAVE {Int(id)}" }
 
-pub fn placement(placement: Placement, columns: [Column]) -> Text {
+pub fn card_line(line: CardLine, columns: [Column]) -> Text {
   // **Numbers.** A line has its card's own number, column, position and blockers.
-  spec shown = placement.card
-  spec kind = placement.motion.name.upper_ascii()
-  claim result.starts_with(
-    "{kind} {Int(shown.id)} {columns[placement.column].name} {placement.position} "
-  )
+  spec shown = line.card
+  spec kind = line.motion.name.upper_ascii()
+  claim result.starts_with("{kind} {Int(shown.id)} {columns[line.column].name} {line.position} ")
   claim result.ends_with(
     if shown.blockers.is_empty() {
       " - {shown.title}"
@@ -90,7 +88,7 @@ pub fn placement(placement: Placement, columns: [Column]) -> Text {
     }
   )
 
-  Placement { card, position, column, motion } = placement
+  CardLine { card, position, column, motion } = line
   where_it_is = "{Int(card.id)} {columns[column].name} {position}"
   labels = listing(card.labels.map(label => Text(label)))
   blockers = listing(card.blockers.map(id => "{Int(id)}"))

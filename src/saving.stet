@@ -18,7 +18,7 @@ pub fn save(board: Name, command: Command) -> Text {
   save_in_turn(board, command) catch e {
     match e {
       Refusal(reason) => replies.refused(reason)
-      replies.RefusedMove(move) => replies.refused_move(move)
+      replies.LocatedRefusal(refusal) => replies.refused_at(refusal)
       listener.EndReason(reason) => fail reason
     }
   }

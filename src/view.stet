@@ -62,12 +62,13 @@ pub data Update {
   is_fresh: Bool = false,  // Whether it starts from an empty screen.
   columns: List<Column>,   // Those that are new to the viewer, or have a new limit.
   left: List<CardId>,
-  placed: List<Placement>,
+  placed: List<CardLine>,
 }
 
-// `card` is only for its number, title, labels and blockers, so any version's copy that has the
-// same ones will do. The numbers are small because a slow viewer holds one of these for each card.
-pub data Placement { card: Frozen<Card>, position: u16, column: u8, motion: Motion }
+// An ENTER, SHIFT or EDIT line. `card` is only for its number, title, labels and blockers, so any
+// version's copy that has the same ones will do. The numbers are small because a slow viewer holds
+// one of these for each card.
+pub data CardLine { card: Frozen<Card>, position: u16, column: u8, motion: Motion }
 
 pub type Motion =
   | enter  // It wasn't in the view.
@@ -83,30 +84,29 @@ pub fn Update.sharing_cards_with(self, newer: View) -> Update {
   claim result == Update { ..self, placed: result.placed }
   claim result.placed.size == @placed.size and every at, was in @placed {
     spec now = result.placed[at]
-    now == Placement { ..was, card: now.card }
+    now == CardLine { ..was, card: now.card }
       and now.card.value
         == Card { ..was.card.value, column: now.card.column, placed_at: now.card.placed_at }
   }
 
   // **No old copies.** It keeps none that a newer one could stand in for.
-  claim every placement in result.placed {
+  claim every line in result.placed {
     every card in newer.cards {
-      if card.value
-          == Card { ..placement.card.value, column: card.column, placed_at: card.placed_at } {
-        placement.card == card
+      if card.value == Card { ..line.card.value, column: card.column, placed_at: card.placed_at } {
+        line.card == card
       }
     }
   }
 
   newer_at = indexes_by_id(newer.cards)
-  placed = @placed.map(placement => {
-    at = newer_at.get(placement.card.id) else return placement
-    (was, now) = (placement.card, newer.cards[at])
+  placed = @placed.map(line => {
+    at = newer_at.get(line.card.id) else return line
+    (was, now) = (line.card, newer.cards[at])
     if now.title != was.title or now.labels != was.labels or now.blockers != was.blockers {
-      return placement
+      return line
     }
 
-    Placement { ..placement, card: now }
+    CardLine { ..line, card: now }
   })
 
   Update { ..self, placed }
@@ -128,7 +128,7 @@ pub fn update_between(shown: View, current: View) -> Update {
   }
 
   // Nobody is sent a card that their view hides, or told that one has left when it hasn't.
-  claim every placement in result.placed { current.cards.has(placement.card) }
+  claim every line in result.placed { current.cards.has(line.card) }
   claim every id in result.left { current.cards.all(card => card.id != id) }
 
   if shown.can_be_updated_to(current) { return differences(shown, current) }
@@ -145,7 +145,7 @@ fn differences(shown: View, current: View) -> Update {
       == in_column(current.cards, column)
   }
 
-  claim every placement in result.placed { current.cards.has(placement.card) }
+  claim every line in result.placed { current.cards.has(line.card) }
   claim every id in result.left { current.cards.all(card => card.id != id) }
 
   current_ids = Set.of(current.cards.map(card => card.id))
@@ -154,7 +154,7 @@ fn differences(shown: View, current: View) -> Update {
   update = Update {
     columns: current.columns.filter(column => not shown.columns.has(column)),
     left: shown.cards.map(card => card.id).filter(id => not current_ids.has(id)),
-    placed: placements(current, still, card => {
+    placed: card_lines(current, still, card => {
       at = shown_at.get(card.id) else return Motion.enter
       if shown.cards[at].placed_at == card.placed_at { :edit } else { :shift }
     }),
@@ -193,7 +193,7 @@ fn still_ids(
   claim every id in result { current.any(card => card.id == id) }
 
   var still = Set<CardId>(), next = 0
-  for done, card in current {
+  for index, card in current {
     invariant every i in next..shown.size { not still.has(shown[i].id) }
 
     // Each card that's added comes after the earlier ones in both views.
@@ -203,7 +203,7 @@ fn still_ids(
       spec earlier = still
       still.add(card.id)
       proof among_one_more(shown, earlier, still, at)
-      proof among_one_more(current, earlier, still, done)
+      proof among_one_more(current, earlier, still, index)
       next = at + 1
     }
   }
@@ -211,44 +211,38 @@ fn still_ids(
   still
 }
 
-fn placements(current: View, still: Set<CardId>, motion_of: fn(Card) -> Motion) -> List<Placement> {
+fn card_lines(current: View, still: Set<CardId>, motion_of: fn(Card) -> Motion) -> List<CardLine> {
   claim every column: Int {
     put_in(in_column(among(current.cards, still), column), column, result)
       == in_column(current.cards, column)
   }
 
-  claim every placement in result {
-    not still.has(placement.card.id) and current.cards.has(placement.card)
-  }
+  claim every line in result { not still.has(line.card.id) and current.cards.has(line.card) }
 
-  claim every card in current.cards {
-    still.has(card.id) or result.any(placement => placement.card == card)
-  }
+  claim every card in current.cards { still.has(card.id) or result.any(line => line.card == card) }
 
-  var placed = List<Placement>(), heights = List.filled(current.columns.size, Size(0))
-  for done, card in current.cards {
+  var placed = List<CardLine>(), heights = List.filled(current.columns.size, Size(0))
+  for at, card in current.cards {
     invariant heights.size == current.columns.size
     invariant every column, height in heights {
-      height == in_column(current.cards[..done], column).size
+      height == in_column(current.cards[..at], column).size
     }
 
     invariant every column: Int {
       put_in(in_column(among(current.cards, still), column), column, placed)
-        == in_column(current.cards[..done], column)
-          + in_column(among(current.cards[done..], still), column)
+        == in_column(current.cards[..at], column)
+          + in_column(among(current.cards[at..], still), column)
     }
 
-    invariant every placement in placed {
-      not still.has(placement.card.id) and current.cards.has(placement.card)
-    }
+    invariant every line in placed { not still.has(line.card.id) and current.cards.has(line.card) }
 
-    invariant every i in 0..done {
-      still.has(current.cards[i].id) or placed.any(placement => placement.card == current.cards[i])
+    invariant every i in 0..at {
+      still.has(current.cards[i].id) or placed.any(line => line.card == current.cards[i])
     }
 
     if not still.has(card.id) {
       (position, column) = (u16(heights[card.column]), u8(card.column))
-      placed.push(Placement { card, position, column, motion: motion_of(card.value) })
+      placed.push(CardLine { card, position, column, motion: motion_of(card.value) })
     }
 
     heights[card.column] += 1
@@ -260,7 +254,7 @@ fn placements(current: View, still: Set<CardId>, motion_of: fn(Card) -> Motion) 
 // ## What a viewer does with an update, for the claims
 
 spec fn names(update: Update, id: CardId) -> Bool {
-  update.left.has(id) or update.placed.any(placement => placement.card.id == id)
+  update.left.has(id) or update.placed.any(line => line.card.id == id)
 }
 
 spec fn take_out(cards: [Frozen<Card>], update: Update) -> [Frozen<Card>] {
@@ -268,7 +262,7 @@ spec fn take_out(cards: [Frozen<Card>], update: Update) -> [Frozen<Card>] {
 }
 
 // Returns none if a position is past the bottom of the column.
-spec fn put_in(cards: [Frozen<Card>], column: Int, placed: [Placement]) -> [Frozen<Card>]? {
+spec fn put_in(cards: [Frozen<Card>], column: Int, placed: [CardLine]) -> [Frozen<Card>]? {
   last = placed.last() else return cards
   earlier = try put_in(cards, column, placed[..placed.size - 1])
   if last.column != column { return earlier }
