@@ -172,8 +172,16 @@ fn Board.column_named(self, name: Name) -> Size {
 // The column for finished cards.
 fn Board.done(self) -> Size { @columns.size - 1 }
 
+fn Board.card_count(self, column: Size) -> Size { @cards.count(card => card.column == column) }
+
 fn Board.is_full(self, column: Size) -> Bool {
-  @columns[column].limit is some(limit) and @cards.count(card => card.column == column) >= limit
+  @columns[column].limit is some(limit) and @card_count(column) >= limit
+}
+
+// Whether the sender hasn't seen the last change to what they're moving, or says that they've seen
+// a revision that's yet to come.
+fn Board.is_stale(self, seen: Int?, last_change: Int) -> Bool {
+  seen is some(revision) and not (last_change <= revision <= @revision)
 }
 
 // ## Columns
@@ -187,9 +195,7 @@ pub fn Board.set_limit(edit self, column_name: Name, limit: Size?) {
   }
 
   column = @column_named(column_name)
-  if limit is some(most) and @cards.count(card => card.column == column) > most {
-    fail Refusal.full
-  }
+  if limit is some(most) and @card_count(column) > most { fail Refusal.full }
 
   @revision += 1
   @columns[column].limit = limit
@@ -395,8 +401,7 @@ fn Board.refusal_to_move(self, card: Card, column: Size, seen: Int?) -> Refusal?
   claim (result is none) == @may_move(card, column, seen)
 
   // If the column was named since, that name may have meant another one on the sender's screen.
-  last_change = max(card.placed_at, @columns[column].named_at)
-  if seen is some(revision) and not (last_change <= revision <= @revision) { return :stale }
+  if @is_stale(seen, max(card.placed_at, @columns[column].named_at)) { return :stale }
   if column == card.column { return none }
   if column == @done() and blockers.is_waiting(@cards, @done(), card) { return :blocked }
   if card.column == @done() and blockers.is_needed(@cards, @done(), card.id) { return :needed }
@@ -435,37 +440,41 @@ pub fn Board.swap(edit self, id: CardId, other_id: CardId, seen: Int?) {
 
   if id == other_id { fail Refusal.bad }
   (at, other_at) = (@index_of(id), @index_of(other_id))
-  (one, other) = (@cards[at].value, @cards[other_at].value)
-  last_move = max(one.placed_at, other.placed_at)
-  if seen is some(revision) and not (last_move <= revision <= @revision) { fail Refusal.stale }
+  if @refusal_to_swap(at, other_at, seen) is some(reason) { fail reason }
 
-  var traded = @cards
-  traded[at] = Frozen.of(Card { ..other, column: one.column, placed_at: @revision + 1 })
-  traded[other_at] = Frozen.of(Card { ..one, column: other.column, placed_at: @revision + 1 })
+  @revision += 1
+  trade_places(edit @cards, at, other_at, @revision)
+  proof same_columns_keep_positions(old @cards, @cards)
+  proof same_links_keep_rules(old @cards, @cards)
+}
 
-  // Each card is now in the column that `may_swap` supposes.
-  prove every i, was in @cards {
-    spec now = traded[if i == at { other_at } else if i == other_at { at } else { i }]
-    now.id == was.id
-      and now.blockers == was.blockers
-      and now.column == column_after_swap(was, one, other)
-  }
+fn Board.refusal_to_swap(self, at: Size, other_at: Size, seen: Int?) -> Refusal? {
+  proved require at < @cards.size, other_at < @cards.size, at != other_at
+  claim (result is none) == @may_swap(@cards[at].value, @cards[other_at].value, seen)
 
-  // Blockers are judged once both cards have moved, since one of them may block the other.
+  if @is_stale(seen, max(@cards[at].placed_at, @cards[other_at].placed_at)) { return :stale }
+
+  // Blockers are judged as if both cards had moved, since one of them may block the other.
+  var traded = copy @cards
+  trade_places(edit traded, at, other_at, @revision)
   (pair, done) = ([traded[at], traded[other_at]], @done())
   if pair.any(card => card.column == done and blockers.is_waiting(traded, done, card.value)) {
-    fail Refusal.blocked
+    return :blocked
   }
 
   if pair.any(card => card.column != done and blockers.is_needed(traded, done, card.id)) {
-    fail Refusal.needed
+    return :needed
   }
 
-  prove @may_swap(one, other, seen)
-  @revision += 1
-  @cards = traded
-  proof same_columns_keep_positions(old @cards, @cards)
-  proof same_links_keep_rules(old @cards, @cards)
+  none
+}
+
+fn trade_places(edit cards: Cards, at: Size, other_at: Size, revision: Int) {
+  proved require at < cards.size, other_at < cards.size, at != other_at
+
+  (one, other) = (cards[at].value, cards[other_at].value)
+  cards[at] = Frozen.of(Card { ..other, column: one.column, placed_at: revision })
+  cards[other_at] = Frozen.of(Card { ..one, column: other.column, placed_at: revision })
 }
 
 // Whether the card `id` was moved at this revision to the column and the position that `other_id`

@@ -138,12 +138,10 @@ fn Board.refusal_to_remove(self, from: Size, into: Size?) -> Refusal? {
   if from == @done() { return :last }
   if @columns.size <= 2 { return :quota }
 
-  leaving = @cards.count(card => card.column == from)
+  leaving = @card_count(from)
   to = into else return if leaving > 0 { :not_empty } else { none }
   if to == @done() and blockers.is_column_waiting(@cards, @done(), from) { return :blocked }
-
-  staying = @cards.count(card => card.column == to)
-  if @columns[to].limit is some(limit) and staying + leaving > limit { :full } else { none }
+  if @columns[to].limit is some(limit) and @card_count(to) + leaving > limit { :full } else { none }
 }
 
 fn Board.has_column(self, name: Name) -> Bool { @columns.any(column => column.name == name) }
