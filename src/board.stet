@@ -41,12 +41,10 @@ pub type Board {
   // Someone who has seen the latest revision has seen every move.
   claim every card in @cards { card.placed_at <= @revision }
 
-  // A new card's number isn't in use, even as a blocker.
-  claim every card in @cards {
-    Int(card.id) <= @cards_added and card.blockers.all(id => Int(id) <= @cards_added)
-  }
+  // A new card's number isn't in use.
+  claim every card in @cards { Int(card.id) <= @cards_added }
 
-  // Each blocker is a card on this board.
+  // Each blocker is a card on this board, so a new card's number isn't in use as a blocker either.
   claim blockers.are_all_present(@cards)
 
   // **One column.** Every card is in exactly one column.
