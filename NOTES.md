@@ -4,9 +4,9 @@
 None.
 
 ## Rules that always hold
-1. Every card is in exactly one column, and a change disturbs only the cards that it's about. No other
-   card is lost, copied, reordered, finished or put in another column. For a change of columns, those
-   are the cards that `into` carries. After a swap, the others even have the same positions.
+1. Every card is in exactly one column. A change never loses, copies, reorders or finishes a card that it
+   doesn't name, or puts one in another column, unless `into` carries that card. After a swap, every other
+   card also has the same position on the full board.
 2. No column has more cards than its limit, however many people drag or change columns at once.
 3. No card is finished while a card that blocks it is unfinished. Every blocker is a card on the same
    board, and no cards block each other in a circle.
@@ -53,7 +53,8 @@ Views:
 Connections:
 - A line may have 4,096 bytes. An empty one isn't a request, so it closes the connection.
 - A line that's still unfinished after 30 seconds gets `BYE idle`, and isn't run. For a viewer, each
-  update starts that time again. Nor is a last line run if the client closes without its newline.
+  update starts that time again.
+- If a client closes its sending side, a last line without its newline isn't run.
 - A connection that isn't watching is closed after 10 minutes of silence. A viewer may stay silent.
 
 Memory and disk:

@@ -1,21 +1,29 @@
 # Team Card Board
-A TCP server for teams' task boards. It settles drags that happen at the same time, enforces column
-limits and blockers, and keeps each person's filtered view current. Boards are saved on disk.
+This is a server for the task boards that teams use in their morning meetings. Work is kept as cards in
+columns, and everyone drags cards at once, often while viewing only those with one label. The server
+decides where each card lands, tells each viewer what changed, and saves the boards on disk. Clients
+talk to it in lines of text, over TCP.
+
+It makes three promises:
+1. Every card is in exactly one column, and no move takes a column over its limit.
+2. A filtered view always matches the full board with the other cards removed.
+3. A card can't be finished before the cards that block it.
+
+[What's proved and what's only tested](#whats-proved-and-whats-only-tested) says how far each is proved.
+
+## Running a board
+Build the server and start it. It keeps the boards in the folder `data`, and Ctrl-C stops it.
 
     stet build
     tmp/main --listen 127.0.0.1:7400 --data data
 
-There's no sign-in or encryption, so listen only where everyone who can connect may edit every board.
+In another terminal, connect with any line client, such as `nc 127.0.0.1 7400`. If you have none, bash
+can be one:
 
-Give it at least 32 MB of memory, which is enough for 55 people to meet on the largest board. Its limit
-is `STET_MEMORY`, as in `STET_MEMORY=64M`, or else the container's or the machine's. It takes up to two
-clients for each MB.
+    bash -c 'exec 3<>/dev/tcp/127.0.0.1/7400; cat >&3 </dev/tty & cat <&3; kill $!'
 
-The data folder stays under 100 MB plus five times the most memory that the boards have taken, however
-often they change.
-
-## A session
-Connect with any line client, such as `nc 127.0.0.1 7400`, and type the lines that are marked `>`.
+Type the lines that are marked `>`, without that mark. The others are what the server sends. They create a
+board whose `doing` column holds one card, add three cards, watch just the bugs, and try two drags.
 
     > CREATE web todo doing:1 done
     OK revision=0
@@ -56,6 +64,34 @@ The team now wants a review step. Everyone who's watching gets a fresh view, and
     SHIFT 3 review 0 bug,ui - Fix menu
     OK card=3 column=review position=0 revision=6
 
+## Looking after the server
+There's no sign-in or encryption, so listen only where everyone who can connect may edit every board.
+
+Give it at least 32 MB of memory, which is enough for 55 people to meet on the largest board. Its limit
+is `STET_MEMORY`, as in `STET_MEMORY=64M`, or else the container's or the machine's. It takes up to two
+clients for each MB.
+
+The data folder stays under 100 MB plus five times the most memory that the boards have taken, however
+often they change.
+
+| Exit code | What it means |
+|-|-|
+| 0 | The server was asked to stop, and stopped cleanly. |
+| 1 | It failed for a reason that has no code of its own, as when its port is in use. |
+| 2 | An option is wrong, `--listen` is missing, or this release can't use the data. |
+| 3 | Another server is using the data folder. |
+| 4 | The data is damaged. |
+
+Stet's runtime has three more: 101 for a panic outside any connection, 102 for running out of memory, and
+143 for a stop that interrupted a write.
+
+A crash by itself loses no confirmed change. But if a data file is cut short after a crash, the server
+can't tell that from an unfinished write. It starts, and opens the boards at an earlier revision. After a
+clean stop, the same damage gets exit code 4.
+
+This release opens the data of all earlier ones. A release from before columns could change refuses the
+data once they have changed.
+
 ## Requests
 A request is a line of UTF-8, with one space between words. Each gets one `OK` or `ERR` line, in order.
 
@@ -78,7 +114,8 @@ A request is a line of UTF-8, with one space between words. Each gets one `OK` o
 
 A name has up to 32 of `a-z`, `0-9`, `_` and `-`, and doesn't begin with `-`. A title has up to 256
 bytes. The server holds up to 10,000 boards of 2,000 cards, as far as its memory allows. A card has up to
-8 labels and 32 blockers.
+8 labels and 32 blockers. The largest number in a request is 2^56, or 72057594037927936, and a larger one
+is `bad`.
 
 Each change raises its board's *revision* by one. `ADD`, `MOVE` and `SWAP` reply with where the card
 is. So does a `MOVE` that's refused as `stale`, `blocked`, `needed`, `full`, `no_column` or `unsaved`, if
@@ -100,7 +137,8 @@ position is on the full board, and 0 is the top.
 | `unsaved`, `unsure` | Saving failed, as when the disk or the memory is full. After `unsure`, or no reply at all, look at the board before you try again. |
 
 Before it hangs up, the server may send `BYE` and `busy` (it has no room for this client), `stopping`,
-`idle` or `too_long`.
+`idle` or `too_long`. If a connection's first line is one of HTTP, such as `GET / HTTP/1.1`, it's closed
+with no reply and nothing on it is run. That keeps a web page from sending requests through a browser.
 
 ## Where a card lands
 `after` and `before` are the cards above and below the gap on your screen. `seen` is the revision that
@@ -163,58 +201,60 @@ second could still be busy with what they've been sent, which is 11 seconds for 
 With memory full, changes can get `ERR unsaved` while a crowd is reading a large board, which each viewer
 does after a `WATCH` or a change of columns. That lasts only until the crowd has finished or gone.
 
-## What's proved
-The proofs cover what the server decides. Reading a request, saving its change and sending the answer are
-only tested, so a change that's "accepted" below can still get `unsaved` or `unsure`.
+## What's proved and what's only tested
+What's proved holds for every board and every request. The proofs cover what the server decides. Reading
+a request, saving its change and sending the answer are only tested, so a change that's "accepted" below
+can still get `unsaved` or `unsure`. The proofs assume that Stet's store gives back the rows that were put
+in it, and that memory doesn't run out.
 
-For every board, whatever has been done to it:
-- Every card is in exactly one column, no column is over its limit, and no card is finished while a
-  card that blocks it is unfinished.
-- Each blocker is a card on that board, and no cards block each other in a circle.
+### The three promises
+1. **Every card is in exactly one column, and no column is over its limit.** This is proved of every
+   board, whatever has been done to it. It's also proved that no card leaves its board, except the one
+   that `REMOVE` names. That requests which arrive together are carried out one at a time is only tested.
+2. **A view is the full board with the other cards removed.** This is proved of the view that the server
+   works out. It's also proved that from any earlier view, following the update gives exactly the current
+   view's cards, in order, and that it carries no card that the view hides. That each viewer is sent
+   those updates, for their own board and label, is only tested.
+3. **No card is finished while a card that blocks it is unfinished.** This is proved of every board,
+   whatever has been done to it. It's also proved that each blocker is a card on that board, and that no
+   cards block each other in a circle.
 
-For each change to a board:
-- Adding a card puts it last, with a number that its board has never used. Removing one takes out only
-  that card, and takes it off the others' blockers. The others keep their order.
-- Changing a title, a label, a blocker or a limit changes just that, and moves no card.
-- A move puts its card in the column that was asked for. It keeps that card's title, labels and
-  blockers, and it loses, changes and reorders no other card.
-- The card lands exactly as "Where a card lands" says. So it's between its neighbors if both are still
-  in that column and in that order. It touches one of them if both are still there, or if one is and
-  hasn't been moved since `seen`.
-- A card that's dropped at the top or the bottom of a column lands there if its neighbor has been moved
-  since `seen`.
-- A move that sends `seen` never undoes a later move of its card, and never puts it in a column that was
-  added or renamed later.
-
-For each swap:
-- Both cards move or neither does. Each gets the column and the position that the other had on the full
-  board, counts as moved at that revision, and keeps its title, labels and blockers.
-- Every other card is unchanged, and keeps its column and position. Every column keeps its count.
-- It's accepted exactly if it names two different cards of the board, isn't stale, and leaves no finished
-  card with an unfinished blocker. So no limit stops it, and nor does a column's new name.
-- One that sends `seen` never undoes a later move of either card.
-
-For each change of columns:
-- A new column is empty, and a new or moved one is just before `other`. A renamed one keeps its place,
-  limit and cards. The other columns keep their names, limits and order, and the last one stays last.
-- No card is lost, copied or reordered. Only a card that `into` carries changes its column, becomes
-  finished or counts as moved.
-- Those cards all go to the bottom of `other`, in their order, with their titles, labels and blockers,
-  and they all count as moved. After a refusal, none has gone.
-
-For each request other than `WATCH`:
+### What else is proved
+**Requests.** These hold for each request other than `WATCH`.
 - It's accepted if it names things that exist, isn't stale, makes no cycle, and breaks no limit,
   blocker or quota. `CREATE` needs a new name and 2 to 32 different columns. A column's new name has to
   be free. One that's moved or removed can't be the last or be its own `other`, and one that's removed
-  without `into` has to be empty. Anything else is refused, and changes nothing.
-- It leaves the other boards alone, and no card leaves its board except the one that `REMOVE` names.
+  without `into` has to be empty. A swap needs two different cards, and neither a limit nor a column's
+  new name stops it. Anything else is refused, and changes nothing.
+- It leaves the other boards alone.
 - A new board's revision is 0, each change adds exactly one, and its `OK` line ends with that revision.
+- No line makes the parser panic, and no board makes the search for a cycle panic or run forever.
+
+**Moves and swaps.**
+- A move puts its card in the column that was asked for, exactly as "Where a card lands" says. So it's
+  between its neighbors if both are still in that column and in that order. It touches one of them if
+  both are still there, or if one is and hasn't been moved since `seen`. A card that's dropped at the top
+  or the bottom lands there if its neighbor has been moved since `seen`.
+- A swap moves both cards or neither. Each gets the column and the position that the other had on the
+  full board, and counts as moved at that revision. Every other card keeps its position, and every
+  column keeps its count.
+- Both keep their cards' titles, labels and blockers, and change and reorder no other card.
+- With `seen`, neither undoes a later move of its cards, and a move never puts its card in a column that
+  was added or renamed later.
 - The reply to a `MOVE` gives the card's number, its true column and position, and the revision, even
   if the board refuses it. So does the reply to a `SWAP` of two different cards that exist.
 
-For a viewer:
-- A view is the full board with the other cards removed. From any earlier view, following the update
-  gives exactly the current view's cards, in order, and it carries no card that the view hides.
+**Other changes.**
+- Adding a card puts it last, with a number that its board has never used. Removing one takes out only
+  that card, and takes it off the others' blockers. The others keep their order.
+- Changing a title, a label, a blocker or a limit changes just that, and moves no card.
+- A new column is empty, and a new or moved one is just before `other`. A renamed one keeps its place,
+  limit and cards. The other columns keep their names, limits and order, and the last one stays last.
+- A change of columns disturbs only the cards that `into` carries. No other is reordered, changes its
+  column, becomes finished or counts as moved. Those that are carried all go to the bottom of `other`, in
+  their order, with their titles, labels and blockers, and they all count as moved.
+
+**Updates.**
 - An update starts from an empty screen, with every column in order, exactly if there's no earlier view,
   or a column has been added, renamed, moved or removed since that view.
 - An `ENTER`, `SHIFT` or `EDIT` line gives the number, column, position, blockers and title that the
@@ -223,47 +263,33 @@ For a viewer:
   leaves their view as it was, unless the columns have changed and it's dropped. In an update that's being
   sent, it changes no card's number, column, position, labels, blockers or title.
 
-No line makes the parser panic, and no board makes the search for a cycle panic or run forever.
+### What's only tested
+- **Reading requests.** Tests check that a line is parsed as the request that it spells, that its
+  arguments reach the right change, and which characters a title may have.
+- **Replies.** They check which reason a refusal gives, and the rest of each reply's text. They check that
+  a reply to `ADD`, or to a move or a swap that's `unsaved`, looks up the right card, and that such a swap
+  gets a position only if both cards exist.
+- **Sending views.** They check that each update is sent when it's due, whole and in order, and starts
+  from the view that its viewer was last sent. They check that it leaves out the cards that haven't
+  changed, so changes to hidden cards send nothing. They also check which columns it lists, whether it says
+  `ENTER`, `SHIFT` or `EDIT`, and the rest of its text, such as a card's labels.
+- **Saving.** They check that a change which was confirmed or shown survives a crash, a power loss or a
+  failing disk, and that a swap is saved whole and sent in one `UPDATE`. They also check the bound on the
+  data folder, what happens to a file that's cut short, and exit codes 0 to 4.
+- **Memory.** They check that 32 MB is enough for a meeting, and that cards and columns can still be moved
+  and removed, and cards swapped, when boards have filled the memory. While memory is short, they check
+  that everyone who keeps reading keeps their connection and their view, and that each drag, swap or
+  change of columns gets `OK` or `ERR unsaved`. They check that the server works as before once slow
+  viewers have caught up or gone.
+- **Connections.** They check the longest line, the time limits for a line, a silent client and a stuck
+  viewer, each `BYE`, and hanging up on HTTP.
 
-The proofs assume that Stet's store gives back the rows that were put in it, and that memory doesn't
-run out.
-
-## What's only tested
-- That a line is parsed as the request that it spells, and that its arguments reach the right change.
-- Which characters a title may have.
-- The rest of the text of replies and updates, such as a card's labels and the `VIEW`, `UPDATE` and
-  `LEAVE` lines, and that those lines are all sent, in order.
-- That a reply to `ADD`, or to a move or a swap that's `unsaved`, looks up the right card, and that
-  such a swap gets a position only if both cards exist.
-- That each viewer is sent the updates for their own board and label, when they're due, and that each
-  update starts from the view that they were last sent.
-- Which reason a refusal gives, whether an update says `ENTER`, `SHIFT` or `EDIT`, the text of its
-  `COLUMN` lines, and which columns an `UPDATE` lists.
-- That an update leaves out the cards that haven't changed, so changes to hidden cards send nothing.
-- That requests which arrive together are carried out one at a time.
-- That a change which was confirmed or shown survives a crash, a power loss or a failing disk.
-- That a swap is saved whole and sent in one `UPDATE`, so nobody sees half of it, even after a crash.
-- That cards can still be swapped, and cards and columns moved and removed, when boards have filled the
-  memory.
-- That when memory is short, everyone who keeps reading keeps their connection and their view, and each
-  drag, swap or change of columns gets `OK` or `ERR unsaved`.
-- That the server works as before once slow viewers have caught up or gone, and that 32 MB is enough for
-  a meeting.
-- The bound on the data folder.
-- The longest line, the time limits for a line, a silent client and a stuck viewer, and each `BYE`.
-
-The tests compare the server with a plain model, on one board and on two, and run it with racing clients
-and simulated faults. The scripts in test/ run the built server with the largest board, and fill it with
-clients and with cards. They also hold meetings on it, stall its viewers and measure its
-data folder, at 32 to 256 MB. The compiler checks that boards which earlier releases saved can be read.
-
-The scripts in slow/ take minutes, so the gate leaves them out. Run one in an empty folder, as in
-`PROGRAM=$PROJECT/tmp/main PORT=7400 stet run $PROJECT/slow/full_house.stet`.
-
-## What's checked as it runs
-- On every save: no board is removed, and one that changes gets the next revision. This is proved too.
-- On reading a board from the disk: the rules above for every board, except that it has no circle of
-  blockers. That proof starts from an empty server, so it doesn't cover data from anywhere else.
+### What's checked as it runs
+- Each save checks that no board is removed, and that one which changes gets the next revision. This is
+  proved too.
+- A board that's read from the disk is checked against the first and third promises, and each blocker has
+  to be one of its cards. It isn't checked for a circle of blockers. That proof starts from an empty
+  server, so it doesn't cover data from anywhere else.
 
 ## Limits of the design
 The server is meant for meetings of tens of people.
@@ -273,6 +299,9 @@ viewers. With 2,000 cards it took 10 to 15 ms, and about 200 ms if 500 people we
 500 dragged at once, it took over half a minute to answer them. The largest cards take about 1 KB of
 memory each. With memory full, changes to a large board are saved one at a time, and 55 people who
 dragged at once were answered in 2 to 3 seconds.
+
+A busy large board slows the others. With 40 clients dragging on the largest without a pause, a move on a
+small board took about half a second.
 
 Each change writes its whole board to the disk, so the data folder has to be shrunk from time to time. All
 changes wait for that, though views don't. With memory full, it took 0.1 s at 32 MB, after every 40 or so
@@ -284,10 +313,26 @@ who is slow to read it takes about 60 KB of memory, and up to 1 KB more for each
 A board can't be removed.
 
 ## The code
-In src/, **board** has the rules, with **board_columns**, **placement** and **blockers**, and **view**
-works out updates.
-**protocol** parses requests, **commands** carries them out on the stored **state**, and **replies**
-words the answers. **talk** handles a connection, and **viewer** keeps its view current.
-**memory** decides what there's room for, **stall** when a viewer has stopped reading, and **disk** when to
-shrink the data folder.
-**board_allows** says which changes have to be accepted, and the **_lemmas** files hold proofs.
+The modules are in src/.
+- **board** has the rules, with **board_columns**, **placement** and **blockers**. **board_allows** says
+  which changes have to be accepted, and the **_lemmas** files hold proofs.
+- **talk** handles a connection. **protocol** parses its requests, and **replies** words the answers.
+- **saving** takes a change to the disk, and **commands** carries it out on the stored **state**.
+- **view** works out updates, and **viewer** keeps one connection's view current.
+- **memory** decides what there's room for, **stall** when a viewer has stopped reading, and **disk** when
+  to shrink the data folder.
+
+To check a change, run these:
+
+    stet prove --thorough
+    stet test --thorough --scripts
+
+The tests in src/main.tests and src/scenes/ run the whole server on a simulated network and disk. They
+race its clients, inject faults and compare it with a plain model. The compiler checks that boards which
+earlier releases saved can be read.
+
+Each file directly in test/ is a script that runs the built server, with as little as 32 MB of memory.
+What the scripts share is in test/helpers/. Those in slow/ take minutes, so the commands above leave them
+out. Run one in an empty folder, with this project's path in `PROJECT`:
+
+    PROGRAM=$PROJECT/tmp/main PORT=7400 stet run $PROJECT/slow/full_house.stet
